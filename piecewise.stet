@@ -2,8 +2,10 @@
 
 pub module
 
+import scan
 import ./core/formula
 import ./core/fraction
+import ./core/parser
 
 pub type Fraction = fraction.Fraction
 pub type Denominator = fraction.Denominator
@@ -13,3 +15,8 @@ pub type Operands = formula.Operands
 pub type Branch = formula.Branch
 pub type Condition = formula.Condition
 pub type Comparison = formula.Comparison
+
+pub type ParseError = scan.ParseError
+
+// Reads a formula from text, such as "if x < 100 then 2 else min(0.03 * x, 25)".
+pub fn parse(text: Str) -> Formula fails ParseError { parser.parse(text) }

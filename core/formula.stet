@@ -1,5 +1,7 @@
 // The tree of a formula in one variable, and its value at one input.
 
+part printer
+
 import ./fraction { Fraction }
 
 pub type Formula =

@@ -1,0 +1,173 @@
+// Reads a formula from text, such as "if x < 100 then 2 else min(0.03 * x, 25)".
+
+import scan { ParseError, Scanner }
+import ./formula { Branch, Comparison, Condition, Formula, Operands }
+import ./fraction { Fraction }
+
+// Deeper text is refused, since the stack could overflow in reading or flattening it. A long sum,
+// list or chain of `else if` counts as one level.
+const max_nesting = 1000
+
+const word_bytes = ascii_set_where(c => c.is_letter() or c.is_digit() or c == '_' or c == '.')
+
+pub fn parse(text: Str) -> Formula fails ParseError {
+  var input = scan.new(text)
+  whole = read_formula(edit input) catch TooDeep {} {
+    fail input.error("the formula is nested more than {max_nesting} levels deep")
+  }
+
+  input.expect_end()
+  whole
+}
+
+fn read_formula(edit input: Scanner) -> Formula {
+  max_depth max_nesting
+
+  var branches = List<Branch>()
+  while input.eat_keyword("if", word_bytes) {
+    condition = read_condition(edit input)
+    expect_keyword(edit input, "then")
+    branches.push(Branch { condition, value: read_formula(edit input) })
+    expect_keyword(edit input, "else")
+  }
+
+  last = read_sum(edit input)
+  if branches.is_empty() { last } else { :cases(branches, last) }
+}
+
+fn expect_keyword(edit input: Scanner, keyword: Str) {
+  if not input.eat_keyword(keyword, word_bytes) { fail input.error("expected \"{keyword}\"") }
+}
+
+fn read_sum(edit input: Scanner) -> Formula {
+  var terms: List<Formula> = [read_product(edit input)]
+  loop {
+    if input.eat_token("+") {
+      terms.push(read_product(edit input))
+    } else if input.eat_token("-") {
+      terms.push(:negated(read_product(edit input)))
+    } else {
+      return if terms.size == 1 { terms.remove(0) } else { :sum(terms) }
+    }
+  }
+}
+
+fn read_product(edit input: Scanner) -> Formula {
+  var factors: List<Formula> = [read_factor(edit input)]
+  loop {
+    if input.eat_token("*") {
+      factors.push(read_factor(edit input))
+    } else if input.eat_token("/") {
+      // Dividing a number gives a number, so that "1/3" is a single fraction.
+      reciprocal = read_reciprocal(edit input)
+      if edit factors[factors.size - 1] is :number(number) {
+        number = number.mul(reciprocal)
+      } else {
+        factors.push(:number(reciprocal))
+      }
+    } else {
+      return if factors.size == 1 { factors.remove(0) } else { :product(factors) }
+    }
+  }
+}
+
+fn read_reciprocal(edit input: Scanner) -> Fraction {
+  _ = input.skip_to_token()
+  start = input.offset()
+  :number(divisor) =
+    read_factor(edit input) else fail input.error_at(start, "can only divide by a number")
+
+  Fraction(1).div(divisor) else fail input.error_at(start, "can't divide by zero")
+}
+
+fn read_factor(edit input: Scanner) -> Formula {
+  var is_negated = false
+  while input.eat_token("-") { is_negated = not is_negated }
+  atom = read_atom(edit input)
+  if not is_negated { return atom }
+  if atom is :number(number) { :number(number.neg()) } else { :negated(atom) }
+}
+
+fn read_atom(edit input: Scanner) -> Formula {
+  if input.skip_to_token() == '(' { return read_enclosed(edit input) }
+
+  start = input.offset()
+  match input.eat_word(word_bytes) {
+    "x" => :x
+    "abs" => :abs(read_enclosed(edit input))
+    "min" => :min(read_operands(edit input))
+    "max" => :max(read_operands(edit input))
+    word => :number(
+      Fraction.parse(word)
+        else fail input.error_at(start, "expected a number, x, abs, min, max or \"(\"")
+    )
+  }
+}
+
+fn read_enclosed(edit input: Scanner) -> Formula {
+  input.expect_token("(")
+  inner = read_formula(edit input)
+  input.expect_token(")")
+  inner
+}
+
+fn read_operands(edit input: Scanner) -> Operands {
+  input.expect_token("(")
+  var operands: List<Formula> = [read_formula(edit input)]
+  while input.eat_token(",") { operands.push(read_formula(edit input)) }
+  input.expect_token(")")
+  operands
+}
+
+fn read_condition(edit input: Scanner) -> Condition {
+  max_depth max_nesting
+
+  var parts: List<Condition> = [read_conjunction(edit input)]
+  while input.eat_keyword("or", word_bytes) { parts.push(read_conjunction(edit input)) }
+  if parts.size == 1 { parts.remove(0) } else { :any_of(parts) }
+}
+
+fn read_conjunction(edit input: Scanner) -> Condition {
+  var parts: List<Condition> = [read_negation(edit input)]
+  while input.eat_keyword("and", word_bytes) { parts.push(read_negation(edit input)) }
+  if parts.size == 1 { parts.remove(0) } else { :all_of(parts) }
+}
+
+fn read_negation(edit input: Scanner) -> Condition {
+  var is_negated = false
+  while input.eat_keyword("not", word_bytes) { is_negated = not is_negated }
+  inner = read_comparison(edit input)
+  if is_negated { :opposite(inner) } else { inner }
+}
+
+fn read_comparison(edit input: Scanner) -> Condition {
+  if input.skip_to_token() == '(' and encloses_condition(input.rest) {
+    input.expect_token("(")
+    inner = read_condition(edit input)
+    input.expect_token(")")
+    return inner
+  }
+
+  left = read_sum(edit input)
+  _ = input.skip_to_token()
+  candidates = Comparison.all.filter(each => input.rest.starts_with(each.symbol))
+  comparison = candidates.max_by(each => each.symbol.size)
+    else fail input.error("expected <, <=, ==, !=, >= or >")
+
+  input.expect_token(comparison.symbol)
+  :compare(left, comparison, read_sum(edit input))
+}
+
+// Tells "(x < 1) or …" from "(x + 1) < 2". In the second, an operator follows the parentheses.
+fn encloses_condition(text: Str) -> Bool {
+  var depth = 0
+  for at, byte in text.bytes {
+    if byte == '(' { depth += 1 } else if byte == ')' { depth -= 1 }
+    if depth == 0 {
+      next = text.bytes[at + 1..].trim_start().first()
+      return next is not some('+' | '-' | '*' | '/' | '<' | '>' | '=' | '!')
+    }
+  }
+
+  true
+}

@@ -1,0 +1,60 @@
+import ./samples
+
+fn value(text: Str, x: Int) -> Text { "{parse(text).value_at(Fraction(x))}" }
+
+test "operators bind as they do in school" {
+  expect value("1 + 2 * x - 3 - 4", 5) == "4"
+  expect value("(1 + 2) * -x", 5) == "-15"
+  expect value("x / 2 / 3 * 4", 1) == "2/3"
+  expect value("1 - --x / -0.5", 2) == "5"
+  expect value("if x < 0 then 1 else 2 + 3", -1) == "1"
+  expect value("if x == 1 or x == 2 and x == 3 then 1 else 0", 1) == "1"
+  expect value("if not x == 1 and x == 2 then 1 else 0", 1) == "0"
+  expect value("if ((x + 1) * 2 <= 4) and not (x > 1 or (x) < 1) then 1 else 0", 1) == "1"
+}
+
+test "a formula prints as it was written" {
+  text = each(
+    "min(max(0.029 * x + 0.3, 1), 25)",
+    "1/3 * (x - 1) - (x + abs(-x))",
+    "if x < 0 and (x != -1 or not x >= 2) then (if x == 3 then 1 else 2) else if x > 5 then 3 else x",
+  )
+
+  expect "{parse(text)}" == text
+}
+
+test "what's printed reads back as the same function" (seed: Int) {
+  original = samples.any_formula(seed)
+  read_back = parse("{original}")
+  for x in samples.grid() { expect read_back.value_at(x) == original.value_at(x) }
+}
+
+test "a mistake is reported where it is" {
+  (text, column) = each(
+    ("", 1),
+    ("x +", 4),
+    ("2x", 1),
+    ("x y", 3),
+    ("min()", 5),
+    ("abs(x, 1)", 6),
+    ("1 / x", 5),
+    ("x / 0", 5),
+    ("if x then 1 else 2", 6),
+    ("if x < 1 then 2", 16),
+    ("if 0 < x < 1 then 1 else 0", 10),
+  )
+
+  expect parse(text) fails ParseError(error) and error.column == column
+}
+
+test "text that's nested too deeply is refused" {
+  expect parse("{"abs(".repeat(999)}x{")".repeat(999)}") succeeds
+  (start, opening) =
+    each(("", "("), ("", "abs("), ("if ", "("), ("", "if 1 < ("), ("", "if x < 1 then "))
+  expect parse(start + opening.repeat(5000)) fails ParseError(error)
+    and error.message == "the formula is nested more than 1000 levels deep"
+}
+
+test "any text is read or refused" (text: Text) {
+  _ = parse(text) catch _ { return }
+}

@@ -1,0 +1,82 @@
+// Random formulas for tests. They use few numbers, so that thresholds and crossings often coincide.
+
+import random { Rng }
+import ./formula { Branch, Comparison, Condition, Formula }
+import ./fraction { Fraction }
+
+// A formula that's sure to be straight.
+pub fn straight_formula(seed: Int) -> Formula {
+  var maker = Maker { rng: random.new(seed), may_curve: false }
+  maker.formula(4)
+}
+
+// A formula whose products may have any factors.
+pub fn any_formula(seed: Int) -> Formula {
+  var maker = Maker { rng: random.new(seed), may_curve: true }
+  maker.formula(4)
+}
+
+type Maker { rng: Rng, may_curve: Bool }
+
+fn Maker.number(edit self) -> Formula {
+  :number(Fraction(@rng.below(7) - 3, if @rng.chance(0.8) { 1 } else { 2 + @rng.below(2) }))
+}
+
+fn Maker.formula(edit self, depth: Int) -> Formula {
+  if depth == 0 or @rng.chance(0.1) {
+    return if @rng.chance(0.6) { :x } else { @number() }
+  }
+
+  match @rng.below(8) {
+    0 => :negated(@formula(depth - 1))
+    1 => :abs(@formula(depth - 1))
+    2 => :sum(@formulas(@rng.below(4), depth - 1))
+    3 => :min(@formulas(1 + @rng.below(3), depth - 1))
+    4 => :max(@formulas(1 + @rng.below(3), depth - 1))
+    5 => @product(depth - 1)
+    else => {
+      var branches = List<Branch>()
+      for _ in 0..@rng.below(4) {
+        branches.push(Branch { condition: @condition(depth - 1), value: @formula(depth - 1) })
+      }
+
+      :cases(branches, @formula(depth - 1))
+    }
+  }
+}
+
+fn Maker.formulas(edit self, count: Int, depth: Int) -> List<Formula> {
+  var formulas = List<Formula>()
+  for _ in 0..count { formulas.push(@formula(depth)) }
+  formulas
+}
+
+fn Maker.product(edit self, depth: Int) -> Formula {
+  if @may_curve { return :product(@formulas(@rng.below(4), depth)) }
+
+  step = Formula.cases([Branch { condition: @condition(depth), value: @number() }], @number())
+  var factors: List<Formula> = [@formula(depth), if @rng.chance(0.5) { step } else { @number() }]
+  @rng.shuffle(edit factors)
+  :product(factors)
+}
+
+fn Maker.condition(edit self, depth: Int) -> Condition {
+  comparison = Comparison.all[@rng.below(Comparison.all.size)]
+  if depth == 0 or @rng.chance(0.4) { return :compare(:x, comparison, @number()) }
+
+  match @rng.below(5) {
+    0 => :all_of(@conditions(depth - 1))
+    1 => :any_of(@conditions(depth - 1))
+    2 => :opposite(@condition(depth - 1))
+    else => :compare(@formula(depth - 1), comparison, @formula(depth - 1))
+  }
+}
+
+fn Maker.conditions(edit self, depth: Int) -> List<Condition> {
+  var conditions = List<Condition>()
+  for _ in 0..@rng.below(4) { conditions.push(@condition(depth)) }
+  conditions
+}
+
+// Every sixth from -4 to 4, which has each of the numbers above.
+pub fn grid() -> List<Fraction> { List.filled_by(49, i => Fraction(i - 24, 6)) }
