@@ -5,7 +5,10 @@ pub module
 import scan
 import ./core/formula
 import ./core/fraction
+import ./core/interval
+import ./core/line
 import ./core/parser
+import ./core/tables
 
 pub type Fraction = fraction.Fraction
 pub type Denominator = fraction.Denominator
@@ -15,6 +18,12 @@ pub type Operands = formula.Operands
 pub type Branch = formula.Branch
 pub type Condition = formula.Condition
 pub type Comparison = formula.Comparison
+
+pub type Table = tables.Table
+pub type Breakpoint = tables.Breakpoint
+pub type Line = line.Line
+pub type Interval = interval.Interval
+pub type Bound = interval.Bound
 
 pub type ParseError = scan.ParseError
 
