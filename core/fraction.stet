@@ -23,6 +23,9 @@ pub fn Fraction.is_zero(self) -> Bool { @numerator.is_zero() }
 
 pub fn Fraction.is_negative(self) -> Bool { @numerator.negative }
 
+// Returns -1, 0 or 1, as this fraction is negative, zero or positive.
+pub fn Fraction.sign(self) -> Int { @numerator.sign() }
+
 // Returns -1, 0 or 1, as this fraction is less than, equal to or greater than the other.
 pub fn Fraction.compare(self, other: Fraction) -> Int {
   if @denominator == other.denominator { return @numerator.compare(other.numerator) }

@@ -24,3 +24,6 @@ internal fn Line.mul(self, other: Line) -> Line? {
   if other.is_flat() { return @scaled(other.intercept) }
   if @is_flat() { other.scaled(@intercept) } else { none }
 }
+
+// Returns where the line crosses zero, or none if it's flat.
+internal fn Line.root(self) -> Fraction? { @intercept.neg().div(@slope) }
