@@ -65,6 +65,14 @@ internal fn Region.intersection(self, other: Region) -> Region {
   Region { indicator: @restrict(other.indicator) }
 }
 
+// The inputs that are in all of the regions. Halving keeps a long list from taking quadratic time.
+internal fn Region.common(regions: [Region]) -> Region {
+  if regions.is_empty() { return Region.everywhere() }
+  if regions.size == 1 { return regions[0] }
+  half = regions.size / 2
+  Region.common(regions[..half]).intersection(Region.common(regions[half..]))
+}
+
 // Returns a function that's the same inside the region, and 0 outside it.
 internal fn Region.restrict(self, function: Table) -> Table {
   function.mul(@indicator) catch _ { panic("an indicator doesn't slope") }
