@@ -3,6 +3,7 @@
 pub module
 
 import scan
+import ./core/flatten as flattening
 import ./core/formula
 import ./core/fraction
 import ./core/interval
@@ -25,7 +26,12 @@ pub type Line = line.Line
 pub type Interval = interval.Interval
 pub type Bound = interval.Bound
 
+pub type Curved = flattening.Curved
+pub type Step = flattening.Step
 pub type ParseError = scan.ParseError
+
+// Returns the formula's table, or fails if it uses a product where that's curved.
+pub fn flatten(whole: Formula) -> Table fails Curved { flattening.flatten(whole) }
 
 // Reads a formula from text, such as "if x < 100 then 2 else min(0.03 * x, 25)".
 pub fn parse(text: Str) -> Formula fails ParseError { parser.parse(text) }

@@ -3,6 +3,7 @@
 import random { Rng }
 import ./formula { Branch, Comparison, Condition, Formula }
 import ./fraction { Fraction }
+import ./tables { Table }
 
 // A formula that's sure to be straight.
 pub fn straight_formula(seed: Int) -> Formula {
@@ -80,3 +81,17 @@ fn Maker.conditions(edit self, depth: Int) -> List<Condition> {
 
 // Every sixth from -4 to 4, which has each of the numbers above.
 pub fn grid() -> List<Fraction> { List.filled_by(49, i => Fraction(i - 24, 6)) }
+
+// The grid, two far inputs, and each breakpoint with inputs on both sides of it, in order. Between
+// two breakpoints there are always at least two of them.
+pub fn probes(function: Table) -> List<Fraction> {
+  tiny = Fraction(1, 1_000_000_000_000)
+  var inputs = grid() + [Fraction(Int.min_value()), Fraction(Int.max_value())]
+  for point in function.breakpoints {
+    inputs.extend([point.x.sub(tiny), point.x, point.x.add(tiny)])
+  }
+
+  inputs.sort_with((a, b) => a.compare(b) < 0)
+  inputs.dedup()
+  inputs
+}
