@@ -1,5 +1,7 @@
 // A function of x that's straight between its breakpoints, and the sums and products of two.
 
+part pieces
+
 import ./fraction { Fraction }
 import ./interval { Bound, Interval }
 import ./line { Line }
