@@ -23,6 +23,7 @@ pub type Comparison = formula.Comparison
 pub type Table = tables.Table
 pub type Breakpoint = tables.Breakpoint
 pub type Piece = tables.Piece
+pub type Jump = tables.Jump
 pub type Line = line.Line
 pub type Interval = interval.Interval
 pub type Bound = interval.Bound

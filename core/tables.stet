@@ -1,6 +1,6 @@
 // A function of x that's straight between its breakpoints, and the sums and products of two.
 
-part pieces
+part pieces, shape
 
 import ./fraction { Fraction }
 import ./interval { Bound, Interval }

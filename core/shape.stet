@@ -1,0 +1,89 @@
+// Where a table jumps, stays flat and falls.
+
+part of tables
+
+// An input where the function isn't continuous. It nears `from_left` just below `x`, has `value`
+// exactly there, and nears `from_right` just above. Those three aren't all the same.
+pub data Jump { x: Fraction, from_left: Fraction, value: Fraction, from_right: Fraction }
+
+// Whether the function goes down on the way into `x` or on the way out. It may go up as well.
+pub fn Jump.drops(self) -> Bool {
+  @value.compare(@from_left) < 0 or @from_right.compare(@value) < 0
+}
+
+Jump is Shown {
+  fn text(self) -> Text {
+    "at {@x}: {@from_left} just below, {@value} there, {@from_right} just above"
+  }
+}
+
+// Returns the jumps from left to right.
+pub fn Table.jumps(self) -> List<Jump> {
+  @passages().filter(each => each.from_left != each.value or each.value != each.from_right)
+}
+
+// How the function passes through each of its breakpoints, whether or not it jumps there.
+fn Table.passages(self) -> List<Jump> {
+  List.filled_by(@breakpoints.size, at => {
+    Breakpoint { x, value, after } = @breakpoints[at]
+    Jump { x, from_left: @line_after(at).value_at(x), value, from_right: after.value_at(x) }
+  })
+}
+
+// Returns the longest stretches on which the value stays the same, from left to right. A stretch
+// holds more than one input.
+pub fn Table.flat_stretches(self) -> List<Interval> { @stretches(:flat) }
+
+// Returns the longest stretches on which a greater input always gives a smaller value, from left to
+// right. One runs on through a bend or a downward jump. A drop between pieces that don't fall isn't
+// a stretch, so to ask whether the value ever goes down, use `never_falls`.
+pub fn Table.falling_stretches(self) -> List<Interval> { @stretches(:falling) }
+
+// Whether a greater input never gives a smaller value, either along a piece or across a jump.
+pub fn Table.never_falls(self) -> Bool {
+  @falling_stretches().is_empty() and not @jumps().any(jump => jump.drops())
+}
+
+type Trend = flat | falling
+
+fn Trend.fits(self, piece_line: Line) -> Bool {
+  match self {
+    :flat => piece_line.is_flat()
+    :falling => piece_line.slope.is_negative()
+  }
+}
+
+// Whether the trend survives a step between a breakpoint's value and what a line beside it nears.
+// The line never quite gets there, so a fall goes on even if the two are equal.
+fn Trend.survives(self, from: Fraction, to: Fraction) -> Bool {
+  match self {
+    :flat => to == from
+    :falling => to.compare(from) <= 0
+  }
+}
+
+fn Table.stretches(self, trend: Trend) -> List<Interval> {
+  var stretches = List<Interval>()
+
+  // Where the stretch that we're in began, if we're in one.
+  var start: Bound? = if trend.fits(@first) { :unbounded } else { none }
+  for at, passage in @passages() {
+    fits_after = trend.fits(@breakpoints[at].after)
+    joins_left = start is not none and trend.survives(passage.from_left, passage.value)
+    joins_right = fits_after and trend.survives(passage.value, passage.from_right)
+    if joins_left and joins_right { continue }
+
+    if start is some(low) {
+      stretches.push(Interval { low, high: bound(passage.x, joins_left) })
+    }
+
+    start = if fits_after { bound(passage.x, joins_right) } else { none }
+  }
+
+  if start is some(low) { stretches.push(Interval { low, high: :unbounded }) }
+  stretches
+}
+
+fn bound(take x: Fraction, is_closed: Bool) -> Bound {
+  if is_closed { :closed(x) } else { :open(x) }
+}
