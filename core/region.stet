@@ -5,6 +5,7 @@
 
 import ./formula { Comparison }
 import ./fraction { Fraction }
+import ./interval { Interval }
 import ./line { Line }
 import ./tables { Breakpoint, Table }
 
@@ -76,4 +77,14 @@ internal fn Region.common(regions: [Region]) -> Region {
 // Returns a function that's the same inside the region, and 0 outside it.
 internal fn Region.restrict(self, function: Table) -> Table {
   function.mul(@indicator) catch _ { panic("an indicator doesn't slope") }
+}
+
+// The region's unbroken parts, from left to right.
+internal fn Region.intervals(self) -> List<Interval> {
+  var intervals = List<Interval>()
+  for piece in @indicator.pieces() {
+    if not piece.line.intercept.is_zero() { intervals.push(piece.interval) }
+  }
+
+  intervals
 }

@@ -1,10 +1,11 @@
 // A function of x that's straight between its breakpoints, and the sums and products of two.
 
-part pieces, shape
+part pieces, shape, solve
 
 import ./fraction { Fraction }
 import ./interval { Bound, Interval }
 import ./line { Line }
+import ./region { Region }
 
 // An input where the function leaves its line. It has `value` exactly there, and follows `after`
 // from there to the next breakpoint.

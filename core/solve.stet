@@ -1,0 +1,9 @@
+// Finds the inputs that give a value.
+
+part of tables
+
+// Returns all the inputs at which the function equals the target, from left to right. They come as
+// single points and whole stretches, and no two of those could be joined into one.
+pub fn Table.solve(self, target: Fraction) -> List<Interval> {
+  Region.of(@add(Table.constant(target.neg())), :equal).intervals()
+}

@@ -1,0 +1,46 @@
+import ./flatten { flatten }
+import ./parser { parse }
+import ./samples
+
+test "solutions are points and stretches" {
+  (text, target, solutions) = each(
+    ("3 * x", 1, "[x == 1/3]"),
+    ("abs(x)", 2, "[x == -2, x == 2]"),
+    ("abs(x)", 0, "[x == 0]"),
+    ("abs(x)", -1, "[]"),
+    ("4", 4, "[any x]"),
+    ("min(x, 5)", 5, "[x >= 5]"),
+    ("if x == 1 then 0 else 5", 5, "[x < 1, x > 1]"),
+    ("if x == 1 then 0 else 5", 0, "[x == 1]"),
+    // The line comes as near to 2 as you like, and jumps over it.
+    ("if x < 2 then x else x + 1", 2, "[]"),
+  )
+
+  expect "{flatten(parse(text)).solve(Fraction(target))}" == solutions
+}
+
+test "an input is in a solution exactly when the formula gives the target there" {
+  for seed in 0..500 {
+    whole = samples.straight_formula(seed)
+    function = flatten(whole)
+    probes = samples.probes(function)
+    target = whole.value_at(probes[seed % probes.size])
+    solutions = function.solve(target)
+    for x in probes {
+      expected = if whole.value_at(x) == target { 1 } else { 0 }
+      expect solutions.count(solution => solution.has(x)) == expected
+    }
+
+    for solution in solutions {
+      if solution.only_input() is some(x) { expect whole.value_at(x) == target }
+    }
+
+    // Two solutions share an end only if it belongs to neither.
+    for at in 1..solutions.size {
+      (high, low) = (solutions[at - 1].high, solutions[at].low)
+      (:open(end) | :closed(end), :open(start) | :closed(start)) =
+        (high, low) else panic("they overlap")
+      expect end.compare(start) < 0 or (high == :open(end) and low == high)
+    }
+  }
+}
