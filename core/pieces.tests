@@ -1,4 +1,3 @@
-import ./flatten { flatten }
 import ./parser { parse }
 import ./samples
 

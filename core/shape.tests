@@ -1,5 +1,3 @@
-import ./flatten { flatten }
-import ./formula { Formula }
 import ./parser { parse }
 import ./samples
 

@@ -1,7 +1,9 @@
 // A function of x that's straight between its breakpoints, and the sums and products of two.
 
-part pieces, shape, solve
+part pieces, shape, solve, write_back
 
+import ./flatten { flatten }
+import ./formula { Branch, Condition, Formula, Operands }
 import ./fraction { Fraction }
 import ./interval { Bound, Interval }
 import ./line { Line }
