@@ -1,0 +1,24 @@
+// Formulas with thousands of parts, which a quadratic step or a deep recursion wouldn't get
+// through.
+
+import piecewise { Fraction }
+
+test "a sum of 3,000 ramps is flattened, solved and written back" {
+  set_time_limit(120s)
+  ramps = List.filled_by(3000, i => "max(x - {i}, 0)").join(" + ")
+  function = piecewise.flatten(piecewise.parse(ramps))
+  expect function.pieces().size == 3001
+  expect "{function.solve(Fraction(3000 * 3001 / 2))}" == "[x == 3000]"
+  expect function.to_formula() is :max(lines) and lines.size == 3001
+}
+
+test "a chain of 10,000 brackets is written back as it was" {
+  set_time_limit(120s)
+  brackets = List.filled_by(10_000, i => "if x < {i} then {i + 2} * x else ").join("") + "0"
+  expect "{piecewise.flatten(piecewise.parse(brackets)).to_formula()}" == brackets
+}
+
+test "each fold of a zigzag doubles its pieces" {
+  zigzag = piecewise.flatten(piecewise.parse("abs(2 * ".repeat(10) + "x" + " - 1)".repeat(10)))
+  expect zigzag.pieces().size == 1024 and zigzag.falling_stretches().size == 512
+}

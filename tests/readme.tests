@@ -1,0 +1,24 @@
+// The examples in README.md, which use only what another program can.
+
+import piecewise { Formula, Fraction }
+
+test "a fee is flattened from text" {
+  formula = piecewise.parse("min(max(0.03 * x, 1), 25) - (if x >= 500 then 2 else 0)")
+  fee = piecewise.flatten(formula)
+  expect fee.value_at(Fraction(500)) == Fraction(13)
+  expect "{fee.jumps()}" == "[at 500: 15 just below, 13 there, 13 just above]"
+  expect "{fee.flat_stretches()}" == "[x <= 100/3, x >= 2500/3]"
+  expect "{fee.solve(Fraction(14))}" == "[x == 1400/3, x == 1600/3]"
+  expect not fee.never_falls()
+}
+
+test "a formula is built as a tree" {
+  capped: Formula = :min([:product([:number(Fraction(1, 3)), :x]), :number(Fraction(5))])
+  expect piecewise.flatten(capped)
+    == piecewise.flatten(piecewise.parse("if x > 15 then 5 else x / 3"))
+}
+
+test "a curved product is refused" {
+  expect piecewise.flatten(piecewise.parse("1 + abs(x * x)")) fails piecewise.Curved(curved)
+    and curved.path == [:operand(1), :inner]
+}
