@@ -10,6 +10,9 @@ import ./core/interval
 import ./core/line
 import ./core/parser
 import ./core/tables
+import ./core/rational
+
+pub type Rational = rational.Rational
 
 pub type Fraction = fraction.Fraction
 pub type Denominator = fraction.Denominator

@@ -1,51 +1,119 @@
 // Exact fractions of any size.
 
 import big { Integer, Nat }
+import ./rational { Rational, gcd, is_reduced, ratio, whole }
 
 // A fraction is always in lowest terms, with a positive denominator, so `==` compares values.
 pub type Fraction { pub readonly numerator: Integer, pub readonly denominator: Integer }
+  claim is_reduced(@numerator.value(), @denominator.value())
 
 Fraction is Equal
+
+// The number that the fraction stands for, for use in claims.
+pub spec fn Fraction.exact(self) -> Rational {
+  Rational { top: @numerator.value(), bottom: @denominator.value() }
+}
+
+pub proof fn Fraction.equals_by_value(self, other: Fraction) {
+  claim (self == other) == (@exact() == other.exact())
+
+  @numerator.equals_by_value(other.numerator)
+  @denominator.equals_by_value(other.denominator)
+}
 
 pub type Denominator = Int where it != 0
 
 // `Fraction(5)` is five, and `Fraction(1, 3)` is a third.
 pub fn Fraction.new(numerator: Int, denominator: Denominator = 1) -> Fraction {
-  reduced(Integer.from_int(numerator), Integer.from_int(denominator))
+  claim result.exact().top * denominator == numerator * result.exact().bottom
+  claim if denominator == 1 { result.exact() == whole(numerator) }
+
+  signed_ratio(Integer.from_int(numerator), Integer.from_int(denominator))
 }
 
 // Returns none if the denominator is zero.
 pub fn Fraction.from_integers(numerator: Integer, denominator: Integer) -> Fraction? {
-  if denominator.is_zero() { none } else { reduced(numerator, denominator) }
+  claim (result is none) == (denominator.value() == 0)
+  claim if result is some(fraction) {
+    fraction.exact().top * denominator.value() == numerator.value() * fraction.exact().bottom
+  }
+
+  if denominator.is_zero() { none } else { signed_ratio(numerator, denominator) }
 }
 
-pub fn Fraction.is_zero(self) -> Bool { @numerator.is_zero() }
+fn signed_ratio(numerator: Integer, denominator: Integer) -> Fraction {
+  proved require denominator.value() != 0
+  claim result.exact().top * denominator.value() == numerator.value() * result.exact().bottom
 
-pub fn Fraction.is_negative(self) -> Bool { @numerator.negative }
+  if denominator.sign() < 0 {
+    reduced(numerator.neg(), denominator.neg())
+  } else {
+    reduced(numerator, denominator)
+  }
+}
+
+pub fn Fraction.is_zero(self) -> Bool {
+  claim result == (@exact() == whole(0))
+
+  @numerator.is_zero()
+}
+
+pub fn Fraction.is_negative(self) -> Bool {
+  claim result == (@exact().sign() < 0)
+
+  @sign() < 0
+}
 
 // Returns -1, 0 or 1, as this fraction is negative, zero or positive.
-pub fn Fraction.sign(self) -> Int { @numerator.sign() }
+pub fn Fraction.sign(self) -> Int {
+  claim result == @exact().sign()
+
+  proof @numerator.magnitude.equals_by_value(Nat.zero())
+  @numerator.sign()
+}
 
 // Returns -1, 0 or 1, as this fraction is less than, equal to or greater than the other.
 pub fn Fraction.compare(self, other: Fraction) -> Int {
+  claim result == @exact().order(other.exact())
+
   if @denominator == other.denominator { return @numerator.compare(other.numerator) }
   @numerator.mul(other.denominator).compare(other.numerator.mul(@denominator))
 }
 
 pub fn Fraction.neg(self) -> Fraction {
+  claim result.exact() == @exact().negated()
+
   Fraction { numerator: @numerator.neg(), denominator: @denominator }
 }
 
 pub fn Fraction.add(self, other: Fraction) -> Fraction {
+  claim result.exact() == @exact().plus(other.exact())
+
+  proof {
+    rational.zero_and_one(@exact())
+    rational.zero_and_one(other.exact())
+  }
+
   if @is_zero() { return other }
   if other.is_zero() { return self }
   numerator = @numerator.mul(other.denominator).add(other.numerator.mul(@denominator))
   reduced(numerator, @denominator.mul(other.denominator))
 }
 
-pub fn Fraction.sub(self, other: Fraction) -> Fraction { @add(other.neg()) }
+pub fn Fraction.sub(self, other: Fraction) -> Fraction {
+  claim result.exact() == @exact().minus(other.exact())
+
+  @add(other.neg())
+}
 
 pub fn Fraction.mul(self, other: Fraction) -> Fraction {
+  claim result.exact() == @exact().times(other.exact())
+
+  proof {
+    rational.zero_and_one(@exact())
+    rational.zero_and_one(other.exact())
+  }
+
   if @is_zero() { return self }
   if other.is_zero() { return other }
   reduced(@numerator.mul(other.numerator), @denominator.mul(other.denominator))
@@ -53,44 +121,70 @@ pub fn Fraction.mul(self, other: Fraction) -> Fraction {
 
 // Returns none if the divisor is zero.
 pub fn Fraction.div(self, divisor: Fraction) -> Fraction? {
-  Fraction.from_integers(@numerator.mul(divisor.denominator), @denominator.mul(divisor.numerator))
+  claim (result is none) == (divisor.exact() == whole(0))
+  claim if result is some(fraction) { fraction.exact().times(divisor.exact()) == @exact() }
+
+  reciprocal = try Fraction.from_integers(divisor.denominator, divisor.numerator)
+  proof rational.reciprocal_undoes(@exact(), reciprocal.exact(), divisor.exact())
+  @mul(reciprocal)
 }
 
 // Returns the nearest float, or none if that would be infinite.
 pub fn Fraction.to_float(self) -> F64? { @numerator.divide_to_float(@denominator) }
 
 fn reduced(take numerator: Integer, take denominator: Integer) -> Fraction {
-  require not denominator.is_zero()
+  proved require denominator.value() > 0
+  claim result.exact() == ratio(old numerator.value(), old denominator.value())
 
-  common = greatest_common_divisor(numerator.magnitude, denominator.magnitude)
-  if common.to_u64() == 1 and not denominator.negative {
-    return Fraction { numerator, denominator }
-  }
+  spec goal = ratio(numerator.value(), denominator.value())
+  common = greatest_common_divisor(numerator.magnitude, denominator.magnitude).to_integer()
+  prove common.value() == gcd(rational.magnitude(numerator.value()), denominator.value())
+  if common.to_int() == 1 { return Fraction { numerator, denominator } }
 
-  divisor = Integer.from_sign_and_magnitude(denominator.negative, common)
-  Fraction { numerator: quotient(numerator, divisor), denominator: quotient(denominator, divisor) }
+  (top, bottom) = (quotient(numerator, common), quotient(denominator, common))
+  proof rational.cancel_factor(top.value(), goal.top, common.value())
+  proof rational.cancel_factor(bottom.value(), goal.bottom, common.value())
+  Fraction { numerator: top, denominator: bottom }
 }
 
 fn quotient(multiple: Integer, divisor: Integer) -> Integer {
+  claim rational.magnitude(result.value() * divisor.value() - multiple.value())
+    < rational.magnitude(divisor.value())
+
   division = multiple.div_rem_truncated(divisor) else panic("a common divisor isn't zero")
   division.quotient
 }
 
 // Euclid's algorithm. `big` has one too, but it comes with no claims for a proof to rely on.
 fn greatest_common_divisor(first: Nat, second: Nat) -> Nat {
+  claim result.value() == gcd(first.value(), second.value())
+
   if first.to_u64() is some(a) and second.to_u64() is some(b) {
     return Nat.from_u64(small_common_divisor(a, b))
   }
 
   var a = copy first, b = copy second
-  while a.div_rem(b) is some(division) { (a, b) = (b, division.remainder) }
+  while a.div_rem(b) is some(division) {
+    invariant gcd(a.value(), b.value()) == gcd(first.value(), second.value())
+    decreases b.value()
+
+    (a, b) = (b, division.remainder)
+  }
+
   a
 }
 
 // The same for numbers that fit in a word, which needs no memory.
 fn small_common_divisor(first: u64, second: u64) -> u64 {
+  claim result == gcd(first, second)
+
   var a = first, b = second
-  while b != 0 { (a, b) = (b, a % b) }
+  while b != 0 {
+    invariant gcd(a, b) == gcd(first, second)
+
+    (a, b) = (b, a % b)
+  }
+
   a
 }
 

@@ -1,0 +1,248 @@
+// The rational numbers and their laws, which the claims are written in. None of this is compiled.
+
+// A rational number, in lowest terms.
+pub spec data Rational { top: Int, bottom: Int } where is_reduced(top, bottom)
+
+pub spec fn is_reduced(top: Int, bottom: Int) -> Bool {
+  bottom > 0 and gcd(magnitude(top), bottom) == 1
+}
+
+pub spec fn magnitude(n: Int) -> Int {
+  if n < 0 { -n } else { n }
+}
+
+pub spec fn gcd(a: Int, b: Int) -> Int {
+  require a >= 0, b >= 0
+  decreases b
+  claim result >= 0 and (result > 0 or (a == 0 and b == 0))
+
+  if b == 0 { a } else { gcd(b, a % b) }
+}
+
+proof fn gcd_scales(a: Int, b: Int, factor: Int) {
+  require a >= 0, b >= 0, factor > 0
+  decreases b
+  claim gcd(a * factor, b * factor) == gcd(a, b) * factor
+
+  if b > 0 {
+    gcd_scales(b, a % b, factor)
+    prove (a * factor) % (b * factor) == (a % b) * factor
+  }
+}
+
+proof fn gcd_divides(a: Int, b: Int) {
+  require a >= 0, b >= 0, a > 0 or b > 0
+  decreases b
+  claim a == a / gcd(a, b) * gcd(a, b) and b == b / gcd(a, b) * gcd(a, b)
+
+  if b > 0 {
+    gcd_divides(b, a % b)
+    common = gcd(a, b)
+    times = (a / b) * (b / common) + (a % b) / common
+    prove a == times * common
+    prove a / common == times
+  }
+}
+
+// Two multiples of a number are equal if they're closer together than that.
+pub proof fn cancel_factor(a: Int, b: Int, factor: Int) {
+  require magnitude(a * factor - b * factor) < factor
+  claim a == b
+}
+
+// The number `top / bottom`.
+pub spec fn ratio(top: Int, bottom: Int) -> Rational {
+  opaque
+
+  require bottom > 0
+  claim top == result.top * gcd(magnitude(top), bottom)
+  claim bottom == result.bottom * gcd(magnitude(top), bottom)
+
+  common = gcd(magnitude(top), bottom)
+  proof gcd_divides(magnitude(top), bottom)
+  proof gcd_scales(magnitude(top) / common, bottom / common, common)
+  size = magnitude(top) / common
+  Rational { top: if top < 0 { -size } else { size }, bottom: bottom / common }
+}
+
+// A number has only one form in lowest terms.
+pub proof fn lowest_terms_are_unique(a: Rational, b: Rational) {
+  require a.top * b.bottom == b.top * a.bottom
+  claim a == b
+
+  gcd_scales(magnitude(a.top), a.bottom, b.bottom)
+  gcd_scales(magnitude(b.top), b.bottom, a.bottom)
+  prove magnitude(a.top) * b.bottom == magnitude(b.top) * a.bottom
+  prove a.bottom == b.bottom
+}
+
+pub proof fn ratios_are_equal(a: Int, b: Int, c: Int, d: Int) {
+  require b > 0, d > 0, a * d == c * b
+  claim ratio(a, b) == ratio(c, d)
+
+  (left, right) = (ratio(a, b), ratio(c, d))
+  scale = gcd(magnitude(a), b) * gcd(magnitude(c), d)
+  prove left.top * right.bottom * scale == a * d
+  prove right.top * left.bottom * scale == c * b
+  prove scale > 0
+  lowest_terms_are_unique(left, right)
+}
+
+pub spec fn whole(n: Int) -> Rational {
+  prove gcd(magnitude(n), 1) == gcd(1, 0)
+
+  Rational { top: n, bottom: 1 }
+}
+
+pub spec fn Rational.negated(self) -> Rational { Rational { top: -@top, bottom: @bottom } }
+
+pub spec fn Rational.plus(self, other: Rational) -> Rational {
+  opaque
+  ratio(@top * other.bottom + other.top * @bottom, @bottom * other.bottom)
+}
+
+pub spec fn Rational.minus(self, other: Rational) -> Rational { @plus(other.negated()) }
+
+pub spec fn Rational.times(self, other: Rational) -> Rational {
+  opaque
+  ratio(@top * other.top, @bottom * other.bottom)
+}
+
+pub spec fn Rational.is_below(self, other: Rational) -> Bool {
+  opaque
+  @top * other.bottom < other.top * @bottom
+}
+
+pub spec fn Rational.sign(self) -> Int {
+  if @top < 0 { -1 } else if @top == 0 { 0 } else { 1 }
+}
+
+proof fn plus_of_ratio(top: Int, bottom: Int, other: Rational) {
+  require bottom > 0
+  claim ratio(top, bottom).plus(other)
+    == ratio(top * other.bottom + other.top * bottom, bottom * other.bottom)
+
+  it = ratio(top, bottom)
+  unfold it.plus(other)
+  ratios_are_equal(
+    it.top * other.bottom + other.top * it.bottom,
+    it.bottom * other.bottom,
+    top * other.bottom + other.top * bottom,
+    bottom * other.bottom,
+  )
+}
+
+proof fn times_of_ratio(top: Int, bottom: Int, other: Rational) {
+  require bottom > 0
+  claim ratio(top, bottom).times(other) == ratio(top * other.top, bottom * other.bottom)
+
+  it = ratio(top, bottom)
+  unfold it.times(other)
+  ratios_are_equal(
+    it.top * other.top,
+    it.bottom * other.bottom,
+    top * other.top,
+    bottom * other.bottom,
+  )
+}
+
+pub proof fn commutes(a: Rational, b: Rational) {
+  claim a.plus(b) == b.plus(a) and a.times(b) == b.times(a)
+}
+
+pub proof fn plus_associates(a: Rational, b: Rational, c: Rational) {
+  claim a.plus(b).plus(c) == a.plus(b.plus(c))
+
+  plus_of_ratio(a.top * b.bottom + b.top * a.bottom, a.bottom * b.bottom, c)
+  plus_of_ratio(b.top * c.bottom + c.top * b.bottom, b.bottom * c.bottom, a)
+  commutes(a, b.plus(c))
+}
+
+pub proof fn times_associates(a: Rational, b: Rational, c: Rational) {
+  claim a.times(b).times(c) == a.times(b.times(c))
+
+  times_of_ratio(a.top * b.top, a.bottom * b.bottom, c)
+  times_of_ratio(b.top * c.top, b.bottom * c.bottom, a)
+  commutes(a, b.times(c))
+}
+
+pub proof fn times_distributes(a: Rational, b: Rational, factor: Rational) {
+  claim a.plus(b).times(factor) == a.times(factor).plus(b.times(factor))
+
+  (left, right) = (a.times(factor), b.times(factor))
+  bottom = a.bottom * b.bottom * factor.bottom
+  top = (a.top * b.bottom + b.top * a.bottom) * factor.top
+  times_of_ratio(a.top * b.bottom + b.top * a.bottom, a.bottom * b.bottom, factor)
+  sum_of_ratios(
+    a.top * factor.top,
+    a.bottom * factor.bottom,
+    b.top * factor.top,
+    b.bottom * factor.bottom,
+  )
+  ratios_are_equal(top, bottom, top * factor.bottom, bottom * factor.bottom)
+}
+
+proof fn sum_of_ratios(a: Int, b: Int, c: Int, d: Int) {
+  require b > 0, d > 0
+  claim ratio(a, b).plus(ratio(c, d)) == ratio(a * d + c * b, b * d)
+
+  right = ratio(c, d)
+  plus_of_ratio(a, b, right)
+  ratios_are_equal(a * right.bottom + right.top * b, b * right.bottom, a * d + c * b, b * d)
+}
+
+pub proof fn ratio_of_parts(a: Rational) { claim ratio(a.top, a.bottom) == a }
+
+pub proof fn zero_and_one(a: Rational) {
+  claim (a.top == 0) == (a == whole(0))
+  claim a.plus(whole(0)) == a and whole(0).plus(a) == a
+  claim a.times(whole(1)) == a and whole(1).times(a) == a
+  claim a.times(whole(0)) == whole(0) and whole(0).times(a) == whole(0)
+  claim a.times(whole(-1)) == a.negated()
+  claim a.minus(a) == whole(0)
+
+  ratio_of_parts(a)
+  ratio_of_parts(a.negated())
+  ratio_of_parts(whole(0))
+  ratios_are_equal(0, a.bottom, 0, 1)
+  ratios_are_equal(0, a.bottom * a.bottom, 0, 1)
+}
+
+pub proof fn reciprocal_undoes(a: Rational, reciprocal: Rational, b: Rational) {
+  require reciprocal.top * b.top == b.bottom * reciprocal.bottom
+  claim a.times(reciprocal).times(b) == a
+
+  ratios_are_equal(reciprocal.top * b.top, reciprocal.bottom * b.bottom, 1, 1)
+  ratio_of_parts(whole(1))
+  prove reciprocal.times(b) == whole(1)
+  times_associates(a, reciprocal, b)
+  zero_and_one(a)
+}
+
+pub proof fn sign_of_product(a: Rational, b: Rational) {
+  claim a.times(b).sign() == a.sign() * b.sign()
+}
+
+// -1, 0 or 1, as this number is below, equal to or above the other.
+pub spec fn Rational.order(self, other: Rational) -> Int {
+  if @is_below(other) { -1 } else if self == other { 0 } else { 1 }
+}
+
+pub proof fn sign_of_difference(a: Rational, b: Rational) {
+  claim a.minus(b).sign() == a.order(b)
+
+  order_is_total(a, b)
+}
+
+// Of two numbers, exactly one is below the other, unless they're equal.
+pub proof fn order_is_total(a: Rational, b: Rational) {
+  about a.is_below(b)
+  claim a.is_below(b) == (a != b and not b.is_below(a))
+
+  if a.top * b.bottom == b.top * a.bottom { lowest_terms_are_unique(a, b) }
+}
+
+pub proof fn order_is_transitive(a: Rational, b: Rational, c: Rational) {
+  about a.is_below(b), b.is_below(c)
+  claim if a.is_below(b) and b.is_below(c) { a.is_below(c) }
+}
