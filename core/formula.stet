@@ -3,6 +3,7 @@
 part printer
 
 import ./fraction { Fraction }
+import ./rational { Rational, greatest_of, least_of, product_of, sum_of }
 
 pub type Formula =
   | x
@@ -48,30 +49,57 @@ pub fn Comparison.accepts(self, order: Int) -> Bool {
   }
 }
 
-// Works the formula out at one input, with no table. It may be curved.
-pub fn Formula.value_at(self, x: Fraction) -> Fraction {
+// What a formula means. The claims about tables are measured against this.
+pub spec fn Formula.meaning(self, x: Rational) -> Rational {
   match self {
     :x => x
+    :number(number) => number.exact()
+    :negated(inner) => inner.meaning(x).negated()
+    :abs(inner) => if inner.meaning(x).sign() < 0 {
+      inner.meaning(x).negated()
+    } else {
+      inner.meaning(x)
+    }
+    :sum(terms) => sum_of(terms.map(term => term.meaning(x)))
+    :product(factors) => product_of(factors.map(factor => factor.meaning(x)))
+    :min(operands) => least_of(operands.map(operand => operand.meaning(x)))
+    :max(operands) => greatest_of(operands.map(operand => operand.meaning(x)))
+    :cases(branches, otherwise) => {
+      taken = branches.map(branch => branch.condition.is_met(x)).find(true)
+      if taken is some(at) { branches[at].value.meaning(x) } else { otherwise.meaning(x) }
+    }
+  }
+}
+
+pub spec fn Condition.is_met(self, x: Rational) -> Bool {
+  match self {
+    :compare(left, comparison, right) => comparison.accepts(left.meaning(x).order(right.meaning(x)))
+    :all_of(parts) => every part in parts { part.is_met(x) }
+    :any_of(parts) => any part in parts { part.is_met(x) }
+    :opposite(inner) => not inner.is_met(x)
+  }
+}
+
+// Works the formula out at one input, with no table. It may be curved.
+pub fn Formula.value_at(self, x: Fraction) -> Fraction {
+  claim result.exact() == @meaning(x.exact())
+
+  match self {
+    :x => copy x
     :number(number) => number
     :negated(inner) => inner.value_at(x).neg()
     :abs(inner) => {
       value = inner.value_at(x)
       if value.is_negative() { value.neg() } else { value }
     }
-    :sum(terms) => {
-      var total = Fraction(0)
-      for term in terms { total = total.add(term.value_at(x)) }
-      total
-    }
-    :product(factors) => {
-      var total = Fraction(1)
-      for factor in factors { total = total.mul(factor.value_at(x)) }
-      total
-    }
+    :sum(terms) => sum_at(terms, x)
+    :product(factors) => product_at(factors, x)
     :min(operands) => extreme_at(operands, :less, x)
     :max(operands) => extreme_at(operands, :greater, x)
     :cases(branches, otherwise) => {
-      for branch in branches {
+      for at, branch in branches {
+        invariant every earlier in branches[..at] { not earlier.condition.is_met(x.exact()) }
+
         if branch.condition.holds_at(x) { return branch.value.value_at(x) }
       }
 
@@ -80,10 +108,45 @@ pub fn Formula.value_at(self, x: Fraction) -> Fraction {
   }
 }
 
+fn sum_at(terms: [Formula], x: Fraction) -> Fraction {
+  spec values = terms.map(term => term.meaning(x.exact()))
+  claim result.exact() == sum_of(values)
+
+  var total = Fraction(0)
+  for at, term in terms {
+    invariant total.exact() == sum_of(values[..at])
+
+    total = total.add(term.value_at(x))
+  }
+
+  total
+}
+
+fn product_at(factors: [Formula], x: Fraction) -> Fraction {
+  spec values = factors.map(factor => factor.meaning(x.exact()))
+  claim result.exact() == product_of(values)
+
+  var total = Fraction(1)
+  for at, factor in factors {
+    invariant total.exact() == product_of(values[..at])
+
+    total = total.mul(factor.value_at(x))
+  }
+
+  total
+}
+
 fn extreme_at(operands: Operands, is_better: Comparison, x: Fraction) -> Fraction {
+  spec values = operands.map(operand => operand.meaning(x.exact()))
+  claim if is_better == :less { result.exact() == least_of(values) }
+  claim if is_better == :greater { result.exact() == greatest_of(values) }
+
   var best = operands[0].value_at(x)
-  for operand in operands[1..] {
-    value = operand.value_at(x)
+  for at in 1..operands.size {
+    invariant if is_better == :less { best.exact() == least_of(values[..at]) }
+    invariant if is_better == :greater { best.exact() == greatest_of(values[..at]) }
+
+    value = operands[at].value_at(x)
     if is_better.accepts(value.compare(best)) { best = value }
   }
 
@@ -91,6 +154,8 @@ fn extreme_at(operands: Operands, is_better: Comparison, x: Fraction) -> Fractio
 }
 
 pub fn Condition.holds_at(self, x: Fraction) -> Bool {
+  claim result == @is_met(x.exact())
+
   match self {
     :compare(left, comparison, right) =>
       comparison.accepts(left.value_at(x).compare(right.value_at(x)))

@@ -246,3 +246,51 @@ pub proof fn order_is_transitive(a: Rational, b: Rational, c: Rational) {
   about a.is_below(b), b.is_below(c)
   claim if a.is_below(b) and b.is_below(c) { a.is_below(c) }
 }
+
+pub proof fn adding_zero(a: Rational, b: Rational) {
+  about a.plus(b)
+  claim if a == whole(0) { a.plus(b) == b }
+  claim if b == whole(0) { a.plus(b) == a }
+
+  zero_and_one(a)
+  zero_and_one(b)
+}
+
+pub proof fn multiplying_by_zero_or_one(a: Rational, b: Rational) {
+  about a.times(b)
+  claim if a == whole(0) or b == whole(0) { a.times(b) == whole(0) }
+  claim if a == whole(1) { a.times(b) == b }
+  claim if b == whole(1) { a.times(b) == a }
+
+  zero_and_one(a)
+  zero_and_one(b)
+}
+
+pub spec fn Rational.min(self, other: Rational) -> Rational {
+  if other.is_below(self) { other } else { self }
+}
+
+pub spec fn Rational.max(self, other: Rational) -> Rational {
+  if @is_below(other) { other } else { self }
+}
+
+pub spec fn sum_of(values: [Rational]) -> Rational {
+  last = values.last() else return whole(0)
+  sum_of(values[..values.size - 1]).plus(last)
+}
+
+pub spec fn product_of(values: [Rational]) -> Rational {
+  last = values.last() else return whole(1)
+  product_of(values[..values.size - 1]).times(last)
+}
+
+// A minimum or a maximum always has an operand, so the 0 in these two is never used.
+pub spec fn least_of(values: [Rational]) -> Rational {
+  last = values.last() else return whole(0)
+  if values.size == 1 { last } else { least_of(values[..values.size - 1]).min(last) }
+}
+
+pub spec fn greatest_of(values: [Rational]) -> Rational {
+  last = values.last() else return whole(0)
+  if values.size == 1 { last } else { greatest_of(values[..values.size - 1]).max(last) }
+}
