@@ -15,6 +15,7 @@ pub spec fn Fraction.exact(self) -> Rational {
 }
 
 pub proof fn Fraction.equals_by_value(self, other: Fraction) {
+  about @exact(), other.exact()
   claim (self == other) == (@exact() == other.exact())
 
   @numerator.equals_by_value(other.numerator)

@@ -2,26 +2,64 @@
 
 import ./formula { Formula }
 import ./fraction { Fraction }
+import ./rational { Rational, commutes, times_associates, times_distributes, whole }
 
 // The function `slope * x + intercept`.
 pub data Line { slope: Fraction, intercept: Fraction }
 
-pub fn Line.flat(take value: Fraction) -> Line { Line { slope: Fraction(0), intercept: value } }
+pub spec fn Line.meaning(self, x: Rational) -> Rational {
+  @slope.exact().times(x).plus(@intercept.exact())
+}
+
+pub fn Line.flat(take value: Fraction) -> Line {
+  claim result.slope.exact() == whole(0) and result.intercept == old value
+  claim every x: Rational { result.meaning(x) == (old value).exact() }
+
+  Line { slope: Fraction(0), intercept: value }
+}
 
 pub fn Line.is_flat(self) -> Bool { @slope.is_zero() }
 
-pub fn Line.value_at(self, x: Fraction) -> Fraction { @slope.mul(x).add(@intercept) }
+pub fn Line.value_at(self, x: Fraction) -> Fraction {
+  claim result.exact() == @meaning(x.exact())
+
+  @slope.mul(x).add(@intercept)
+}
 
 internal fn Line.add(self, other: Line) -> Line {
+  claim every x: Rational { result.meaning(x) == @meaning(x).plus(other.meaning(x)) } by {
+    times_distributes(@slope.exact(), other.slope.exact(), x)
+    rational.sums_regroup(
+      @slope.exact().times(x),
+      other.slope.exact().times(x),
+      @intercept.exact(),
+      other.intercept.exact(),
+    )
+  }
+
   Line { slope: @slope.add(other.slope), intercept: @intercept.add(other.intercept) }
 }
 
 internal fn Line.scaled(self, factor: Fraction) -> Line {
+  claim every x: Rational { result.meaning(x) == @meaning(x).times(factor.exact()) } by {
+    times_distributes(@slope.exact().times(x), @intercept.exact(), factor.exact())
+    times_associates(@slope.exact(), x, factor.exact())
+    times_associates(@slope.exact(), factor.exact(), x)
+    commutes(x, factor.exact())
+  }
+
   Line { slope: @slope.mul(factor), intercept: @intercept.mul(factor) }
 }
 
 // Returns none if both lines slope, since their product is then curved.
 internal fn Line.mul(self, other: Line) -> Line? {
+  claim (result is none) == (not @is_flat() and not other.is_flat())
+  claim every x: Rational {
+    if result is some(product) { product.meaning(x) == @meaning(x).times(other.meaning(x)) }
+  } by {
+    commutes(@meaning(x), other.meaning(x))
+  }
+
   if other.is_flat() { return @scaled(other.intercept) }
   if @is_flat() { other.scaled(@intercept) } else { none }
 }

@@ -158,6 +158,16 @@ pub proof fn plus_associates(a: Rational, b: Rational, c: Rational) {
   commutes(a, b.plus(c))
 }
 
+pub proof fn sums_regroup(a: Rational, b: Rational, c: Rational, d: Rational) {
+  claim a.plus(b).plus(c.plus(d)) == a.plus(c).plus(b.plus(d))
+
+  plus_associates(a, b, c.plus(d))
+  plus_associates(b, c, d)
+  commutes(b, c)
+  plus_associates(c, b, d)
+  plus_associates(a, c, b.plus(d))
+}
+
 pub proof fn times_associates(a: Rational, b: Rational, c: Rational) {
   claim a.times(b).times(c) == a.times(b.times(c))
 

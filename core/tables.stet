@@ -1,12 +1,13 @@
 // A function of x that's straight between its breakpoints, and the sums and products of two.
 
-part pieces, shape, solve, write_back
+part pieces, shape, solve, table_lemmas, write_back
 
 import ./flatten { flatten }
 import ./formula { Branch, Condition, Formula, Operands }
 import ./fraction { Fraction }
 import ./interval { Bound, Interval }
 import ./line { Line }
+import ./rational { Rational }
 import ./region { Region }
 
 // An input where the function leaves its line. It has `value` exactly there, and follows `after`
@@ -16,25 +17,84 @@ pub data Breakpoint { x: Fraction, value: Fraction, after: Line }
 // The function follows `first` up to its first breakpoint. The breakpoints are in order, and none
 // is needless, so each function has just one table, and `==` compares functions.
 pub type Table { pub readonly first: Line, pub readonly breakpoints: List<Breakpoint> }
+  claim are_in_order(@breakpoints)
+  claim every at, point in @breakpoints {
+    not is_needless(last_line(@first, @breakpoints[..at]), point)
+  }
 
 Table is Equal
 
-internal fn Table.straight(take only: Line) -> Table { Table { first: only, breakpoints: [] } }
+// The function that a table stands for.
+pub spec fn Table.meaning(self, x: Rational) -> Rational { value_of(@first, @breakpoints, x) }
 
-internal fn Table.constant(take value: Fraction) -> Table { Table.straight(Line.flat(value)) }
+spec fn value_of(first: Line, points: [Breakpoint], x: Rational) -> Rational {
+  last = points.last() else return first.meaning(x)
+  if x.is_below(last.x.exact()) {
+    value_of(first, points[..points.size - 1], x)
+  } else {
+    last.meaning(x)
+  }
+}
+
+// The value on the breakpoint, or on the line after it.
+pub spec fn Breakpoint.meaning(self, x: Rational) -> Rational {
+  if x == @x.exact() { @value.exact() } else { @after.meaning(x) }
+}
+
+spec fn last_line(first: Line, points: [Breakpoint]) -> Line {
+  if points.last() is some(last) { last.after } else { first }
+}
+
+spec fn are_in_order(points: [Breakpoint]) -> Bool {
+  every j in 0..points.size {
+    every i in 0..j { points[i].x.exact().is_below(points[j].x.exact()) }
+  }
+}
+
+spec fn is_needless(before: Line, point: Breakpoint) -> Bool {
+  point.after == before and point.value.exact() == before.meaning(point.x.exact())
+}
+
+internal fn Table.straight(take only: Line) -> Table {
+  claim every x: Rational { result.meaning(x) == (old only).meaning(x) }
+
+  Table { first: only, breakpoints: [] }
+}
+
+internal fn Table.constant(take value: Fraction) -> Table {
+  claim every x: Rational { result.meaning(x) == (old value).exact() }
+
+  Table.straight(Line.flat(value))
+}
 
 pub fn Table.value_at(self, x: Fraction) -> Fraction {
-  passed = @breakpoints.partition_point(point => point.x.compare(x) < 0)
-  @value_after(passed, x)
+  claim result.exact() == @meaning(x.exact())
+
+  var low: Size = 0, high = @breakpoints.size
+  while low < high {
+    invariant low <= high <= @breakpoints.size
+    invariant low == 0 or @breakpoints[low - 1].x.exact().is_below(x.exact())
+    invariant high == @breakpoints.size or not @breakpoints[high].x.exact().is_below(x.exact())
+
+    middle = (low + high) / 2
+    if @breakpoints[middle].x.compare(x) < 0 { low = middle + 1 } else { high = middle }
+  }
+
+  @value_after(low, x)
 }
 
 // The line that the function follows once this many breakpoints are behind it.
 internal fn Table.line_after(self, passed: Size) -> read Line {
+  claim result == last_line(@first, @breakpoints[..passed])
+
   if passed == 0 { @first } else { @breakpoints[passed - 1].after }
 }
 
 // The value at an input that's beyond exactly this many breakpoints.
 fn Table.value_after(self, passed: Size, x: Fraction) -> Fraction {
+  proved require @has_passed(passed, x.exact())
+  claim result.exact() == @meaning(x.exact()) by { @look_up(passed, x.exact()) }
+
   if @has_breakpoint(passed, x) {
     @breakpoints[passed].value
   } else {
@@ -43,37 +103,73 @@ fn Table.value_after(self, passed: Size, x: Fraction) -> Fraction {
 }
 
 fn Table.has_breakpoint(self, index: Size, x: Fraction) -> Bool {
+  claim result == (index < @breakpoints.size and @breakpoints[index].x.exact() == x.exact())
+
   index < @breakpoints.size and @breakpoints[index].x == x
 }
 
 // Makes the function follow `point` from its input onward, and leaves it alone below that.
 // Every breakpoint is added here, which is what keeps a table in its one form.
 internal fn Table.set_from(edit self, take point: Breakpoint) {
+  claim every x: Rational {
+    @meaning(x)
+      == if x.is_below((old point).x.exact()) {
+        (old self).meaning(x)
+      } else {
+        (old point).meaning(x)
+      }
+  }
+
   while @breakpoints.last() is some(last) and last.x.compare(point.x) >= 0 {
+    invariant @first == old @first and @breakpoints.is_prefix_of(old @breakpoints)
+    invariant every x: Rational {
+      if x.is_below(point.x.exact()) { @meaning(x) == (old self).meaning(x) }
+    }
+
     _ = @breakpoints.pop()
   }
 
   before = @line_after(@breakpoints.size)
-  is_needless = point.after == before and point.value == before.value_at(point.x)
-  if not is_needless { @breakpoints.push(point) }
+  if point.after != before or point.value != before.value_at(point.x) { @breakpoints.push(point) }
 }
 
 // A stretch on which both factors of a product slope.
 internal data Curve { stretch: Interval }
 
 internal fn Table.add(self, other: Table) -> Table {
+  claim every x: Rational { result.meaning(x) == @meaning(x).plus(other.meaning(x)) }
+
   combine(self, :add, other) catch _ { panic("a sum of lines is straight") }
 }
 
-internal fn Table.mul(self, other: Table) -> Table fails Curve { combine(self, :multiply, other) }
+internal fn Table.mul(self, other: Table) -> Table fails Curve {
+  claim every x: Rational {
+    if succeeds { result.meaning(x) == @meaning(x).times(other.meaning(x)) }
+  }
+
+  combine(self, :multiply, other)
+}
 
 internal fn Table.neg(self) -> Table {
+  claim every x: Rational { result.meaning(x) == @meaning(x).negated() } by {
+    rational.zero_and_one(@meaning(x))
+  }
+
   @mul(Table.constant(Fraction(-1))) catch _ { panic("a constant doesn't slope") }
 }
 
 type Operation = add | multiply
 
+spec fn Operation.apply(self, left: Rational, right: Rational) -> Rational {
+  match self {
+    :add => left.plus(right)
+    :multiply => left.times(right)
+  }
+}
+
 fn Operation.on_values(self, left: Fraction, right: Fraction) -> Fraction {
+  claim result.exact() == @apply(left.exact(), right.exact())
+
   match self {
     :add => left.add(right)
     :multiply => left.mul(right)
@@ -81,6 +177,12 @@ fn Operation.on_values(self, left: Fraction, right: Fraction) -> Fraction {
 }
 
 fn Operation.on_lines(self, left: Line, right: Line) -> Line? {
+  claim every x: Rational {
+    if result is some(joined) {
+      joined.meaning(x) == @apply(left.meaning(x), right.meaning(x))
+    }
+  }
+
   match self {
     :add => left.add(right)
     :multiply => left.mul(right)
@@ -89,16 +191,61 @@ fn Operation.on_lines(self, left: Line, right: Line) -> Line? {
 
 // Walks through the breakpoints of both tables in order. `i` and `j` count those that are behind.
 fn combine(left: Table, operation: Operation, right: Table) -> Table fails Curve {
+  claim every x: Rational {
+    if succeeds {
+      result.meaning(x) == operation.apply(left.meaning(x), right.meaning(x))
+    }
+  }
+
   first = operation.on_lines(left.first, right.first)
     else fail curve(:unbounded, next_breakpoint(left, 0, right, 0))
 
+  prove every y: Rational {
+    if left.is_before(0, y) and right.is_before(0, y) {
+      first.meaning(y) == operation.apply(left.meaning(y), right.meaning(y))
+    }
+  } by {
+    if left.is_before(0, y) and right.is_before(0, y) {
+      left.look_up(0, y)
+      right.look_up(0, y)
+    }
+  }
+
   var combined = Table.straight(first), i: Size = 0, j: Size = 0
   while next_breakpoint(left, i, right, j) is some(x) {
+    invariant i <= left.breakpoints.size and j <= right.breakpoints.size
+    invariant if i > 0 and j < right.breakpoints.size {
+      left.breakpoints[i - 1].x.exact().is_below(right.breakpoints[j].x.exact())
+    }
+
+    invariant if j > 0 and i < left.breakpoints.size {
+      right.breakpoints[j - 1].x.exact().is_below(left.breakpoints[i].x.exact())
+    }
+
+    invariant every y: Rational {
+      if left.is_before(i, y) and right.is_before(j, y) {
+        combined.meaning(y) == operation.apply(left.meaning(y), right.meaning(y))
+      }
+    }
+
+    decreases left.breakpoints.size - i + right.breakpoints.size - j
+
     value = operation.on_values(left.value_after(i, x), right.value_after(j, x))
     if left.has_breakpoint(i, x) { i += 1 }
     if right.has_breakpoint(j, x) { j += 1 }
     after = operation.on_lines(left.line_after(i), right.line_after(j))
       else fail curve(:open(x), next_breakpoint(left, i, right, j))
+
+    prove every y: Rational {
+      if x.exact().is_below(y) and left.is_before(i, y) and right.is_before(j, y) {
+        after.meaning(y) == operation.apply(left.meaning(y), right.meaning(y))
+      }
+    } by {
+      if x.exact().is_below(y) and left.is_before(i, y) and right.is_before(j, y) {
+        left.look_up(i, y)
+        right.look_up(j, y)
+      }
+    }
 
     combined.set_from(Breakpoint { x, value, after })
   }

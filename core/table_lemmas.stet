@@ -1,0 +1,43 @@
+// Lemmas about finding a table's value among its breakpoints.
+
+part of tables
+
+// Breakpoints above an input don't affect its value.
+proof fn later_points_are_ignored(first: Line, points: [Breakpoint], count: Int, x: Rational) {
+  require 0 <= count <= points.size
+  require every at in count..points.size { x.is_below(points[at].x.exact()) }
+  claim value_of(first, points, x) == value_of(first, points[..count], x)
+
+  if count < points.size {
+    later_points_are_ignored(first, points[..points.size - 1], count, x)
+  }
+}
+
+// Exactly this many of the breakpoints are below x.
+spec fn Table.has_passed(self, count: Int, x: Rational) -> Bool {
+  0 <= count <= @breakpoints.size
+    and (count == 0 or @breakpoints[count - 1].x.exact().is_below(x))
+    and (count == @breakpoints.size or not @breakpoints[count].x.exact().is_below(x))
+}
+
+// x is below the breakpoint with this index, or there's no such breakpoint.
+spec fn Table.is_before(self, index: Int, x: Rational) -> Bool {
+  if @breakpoints.get(index) is some(point) { x.is_below(point.x.exact()) } else { true }
+}
+
+// The value at x comes from the next breakpoint if it's there, or else from the line before that.
+proof fn Table.look_up(self, passed: Int, x: Rational) {
+  require @has_passed(passed, x)
+  claim @meaning(x)
+    == if passed < @breakpoints.size and @breakpoints[passed].x.exact() == x {
+      @breakpoints[passed].value.exact()
+    } else {
+      last_line(@first, @breakpoints[..passed]).meaning(x)
+    }
+
+  if passed < @breakpoints.size and @breakpoints[passed].x.exact() == x {
+    later_points_are_ignored(@first, @breakpoints, passed + 1, x)
+  } else {
+    later_points_are_ignored(@first, @breakpoints, passed, x)
+  }
+}
