@@ -2,12 +2,56 @@
 
 import ./formula { Comparison }
 import ./fraction { Fraction }
+import ./rational { Rational, greatest_of, least_of, product_of, sum_of, whole }
 import ./region { Region }
 import ./tables { Curve, Table }
 
 internal type Join = sum | min | max
 
+internal spec fn Join.of_two(self, left: Rational, right: Rational) -> Rational {
+  match self {
+    :sum => left.plus(right)
+    :min => left.min(right)
+    :max => left.max(right)
+  }
+}
+
+internal spec fn Join.of_all(self, values: [Rational]) -> Rational {
+  match self {
+    :sum => sum_of(values)
+    :min => least_of(values)
+    :max => greatest_of(values)
+  }
+}
+
+internal spec fn values_at(functions: [Table], x: Rational) -> [Rational] {
+  functions.map(function => function.meaning(x))
+}
+
+// A list can be joined in two parts.
+proof fn Join.splits(self, values: [Rational], at: Int) {
+  require 0 < at < values.size
+  decreases values.size
+  claim @of_all(values) == @of_two(@of_all(values[..at]), @of_all(values[at..]))
+
+  if at < values.size - 1 {
+    last = values.size - 1
+    @splits(values[..last], at)
+    rational.plus_associates(@of_all(values[..at]), @of_all(values[at..last]), values[last])
+  }
+}
+
+proof fn zero_factor(values: [Rational]) {
+  claim if values.has(whole(0)) { product_of(values) == whole(0) }
+
+  if values.size > 0 { zero_factor(values[..values.size - 1]) }
+}
+
 internal fn join(left: Table, how: Join, right: Table) -> Table {
+  claim every x: Rational {
+    result.meaning(x) == how.of_two(left.meaning(x), right.meaning(x))
+  }
+
   match how {
     :sum => left.add(right)
     :min => extreme(left, :less, right)
@@ -17,6 +61,18 @@ internal fn join(left: Table, how: Join, right: Table) -> Table {
 
 // Follows `left` where it compares with `right` in this way, and `right` everywhere else.
 fn extreme(left: Table, is_better: Comparison, right: Table) -> Table {
+  claim every x: Rational {
+    result.meaning(x)
+      == if is_better.accepts(left.meaning(x).order(right.meaning(x))) {
+        left.meaning(x)
+      } else {
+        right.meaning(x)
+      }
+  } by {
+    rational.sign_of_difference(left.meaning(x), right.meaning(x))
+    rational.difference_adds_back(left.meaning(x), right.meaning(x))
+  }
+
   lead = left.add(right.neg())
   right.add(Region.of(lead, is_better).restrict(lead))
 }
@@ -24,6 +80,10 @@ fn extreme(left: Table, is_better: Comparison, right: Table) -> Table {
 // Only a sum may be of no functions. Halving keeps a long list from taking quadratic time.
 internal fn join_all(how: Join, functions: [Table]) -> Table {
   require how == :sum or not functions.is_empty()
+  decreases functions.size
+  claim every x: Rational { result.meaning(x) == how.of_all(values_at(functions, x)) } by {
+    if functions.size > 1 { how.splits(values_at(functions, x), functions.size / 2) }
+  }
 
   if functions.is_empty() { return Table.constant(Fraction(0)) }
   if functions.size == 1 { return functions[0] }
@@ -33,18 +93,53 @@ internal fn join_all(how: Join, functions: [Table]) -> Table {
 
 // Returns a table that's the product within `used`, and fails if the product is curved there.
 internal fn product(factors: [Table], used: Region) -> Table fails Curve {
+  claim every x: Rational {
+    if succeeds and used.has(x) { result.meaning(x) == product_of(values_at(factors, x)) }
+  } by {
+    zero_factor(values_at(factors, x))
+  }
+
   one = Table.constant(Fraction(1))
   multiply_all(one, factors) catch _ {
     // Two factors slope together. That's harmless outside `used`, or where a third is zero, so we
     // try again from a start that's zero in those places.
     var needed = used
-    for factor in factors { needed = needed.intersection(Region.of(factor, :not_equal)) }
+    for factor in factors {
+      invariant every x: Rational {
+        if used.has(x) { needed.has(x) or values_at(factors, x).has(whole(0)) }
+      }
+
+      needed = needed.intersection(Region.of(factor, :not_equal))
+    }
+
     multiply_all(needed.restrict(one), factors)
   }
 }
 
 fn multiply_all(start: Table, factors: [Table]) -> Table fails Curve {
+  claim every x: Rational {
+    if succeeds {
+      result.meaning(x) == start.meaning(x).times(product_of(values_at(factors, x)))
+    }
+  }
+
   var total = copy start
-  for factor in factors { total = total.mul(factor) }
+  for at, factor in factors {
+    invariant every x: Rational {
+      total.meaning(x) == start.meaning(x).times(product_of(values_at(factors, x)[..at]))
+    }
+
+    total = total.mul(factor)
+    prove every x: Rational {
+      total.meaning(x) == start.meaning(x).times(product_of(values_at(factors, x)[..at + 1]))
+    } by {
+      rational.times_associates(
+        start.meaning(x),
+        product_of(values_at(factors, x)[..at]),
+        factor.meaning(x),
+      )
+    }
+  }
+
   total
 }

@@ -65,7 +65,20 @@ internal fn Line.mul(self, other: Line) -> Line? {
 }
 
 // Returns where the line crosses zero, or none if it's flat.
-internal fn Line.root(self) -> Fraction? { @intercept.neg().div(@slope) }
+internal fn Line.root(self) -> Fraction? {
+  claim (result is none) == @is_flat()
+  claim every x: Rational {
+    if result is some(root) {
+      @meaning(x).sign() == x.order(root.exact()) * @slope.exact().sign()
+    }
+  } by {
+    if result is some(root) {
+      rational.sign_of_line(@slope.exact(), @intercept.exact(), root.exact(), x)
+    }
+  }
+
+  @intercept.neg().div(@slope)
+}
 
 // Writes the line without a needless 0 or 1, as in "x - 2" or "5 - 3 * x".
 pub fn Line.to_formula(self) -> Formula {

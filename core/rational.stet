@@ -218,6 +218,15 @@ pub proof fn zero_and_one(a: Rational) {
   ratios_are_equal(0, a.bottom * a.bottom, 0, 1)
 }
 
+pub proof fn difference_adds_back(a: Rational, b: Rational) {
+  claim b.plus(a.minus(b)) == a
+
+  commutes(a, b.negated())
+  plus_associates(b, b.negated(), a)
+  zero_and_one(a)
+  zero_and_one(b)
+}
+
 pub proof fn reciprocal_undoes(a: Rational, reciprocal: Rational, b: Rational) {
   require reciprocal.top * b.top == b.bottom * reciprocal.bottom
   claim a.times(reciprocal).times(b) == a
@@ -242,6 +251,23 @@ pub proof fn sign_of_difference(a: Rational, b: Rational) {
   claim a.minus(b).sign() == a.order(b)
 
   order_is_total(a, b)
+}
+
+// A line has its slope's sign above its root, and the opposite sign below.
+pub proof fn sign_of_line(slope: Rational, intercept: Rational, root: Rational, x: Rational) {
+  require root.times(slope) == intercept.negated()
+  claim slope.times(x).plus(intercept).sign() == x.order(root) * slope.sign()
+
+  times_distributes(x, root.negated(), slope)
+  commutes(x, slope)
+  commutes(root, whole(-1))
+  commutes(root.times(slope), whole(-1))
+  times_associates(whole(-1), root, slope)
+  zero_and_one(root)
+  zero_and_one(root.times(slope))
+  prove root.negated().times(slope) == intercept
+  sign_of_product(x.minus(root), slope)
+  sign_of_difference(x, root)
 }
 
 // Of two numbers, exactly one is below the other, unless they're equal.

@@ -7,27 +7,62 @@ import ./formula { Comparison }
 import ./fraction { Fraction }
 import ./interval { Interval }
 import ./line { Line }
-import ./tables { Breakpoint, Table }
+import ./rational { Rational, whole }
+import ./tables { Breakpoint, Table, value_of }
 
 internal type Region { indicator: Table }
+  claim every x: Rational {
+    @indicator.meaning(x) == whole(0) or @indicator.meaning(x) == whole(1)
+  }
 
-internal fn Region.everywhere() -> Region { Region { indicator: Table.constant(Fraction(1)) } }
+internal spec fn Region.has(self, x: Rational) -> Bool { @indicator.meaning(x) == whole(1) }
+
+// What the indicator should be where the function has this value.
+spec fn indication(comparison: Comparison, value: Rational) -> Rational {
+  if comparison.accepts(value.sign()) { whole(1) } else { whole(0) }
+}
+
+internal fn Region.everywhere() -> Region {
+  claim every x: Rational { result.has(x) }
+
+  Region { indicator: Table.constant(Fraction(1)) }
+}
 
 // The inputs at which the function's value compares with zero in this way.
 internal fn Region.of(function: Table, comparison: Comparison) -> Region {
+  claim every x: Rational {
+    result.has(x) == comparison.accepts(function.meaning(x).sign())
+  }
+
   var indicator = Table.constant(indicate(comparison, sign_at_start(function.first)))
   if function.first.root() is some(root) {
     indicator.set_from(crossing(function.first, root, comparison))
   }
 
   // A line's crossing may lie beyond its piece, and then the next breakpoint replaces it.
-  for point in function.breakpoints { follow(edit indicator, point, comparison) }
+  for at, point in function.breakpoints {
+    invariant every x: Rational {
+      indicator.meaning(x)
+        == indication(comparison, value_of(function.first, function.breakpoints[..at], x))
+    }
+
+    follow(edit indicator, point, comparison)
+  }
 
   Region { indicator }
 }
 
 // Sets the indicator from a breakpoint onward, as though the line after it went on forever.
 fn follow(edit indicator: Table, point: Breakpoint, comparison: Comparison) {
+  claim every x: Rational {
+    indicator.meaning(x)
+      == if x.is_below(point.x.exact()) {
+        (old indicator).meaning(x)
+      } else {
+        indication(comparison, point.meaning(x))
+      }
+  }
+
   value = indicate(comparison, point.value.sign())
   if point.after.root() is some(root) and point.x.compare(root) < 0 {
     after = Line.flat(indicate(comparison, sign_at_start(point.after)))
@@ -55,19 +90,31 @@ fn sign_at_end(of: Line) -> Int {
 }
 
 fn indicate(comparison: Comparison, sign: Int) -> Fraction {
+  claim result.exact() == if comparison.accepts(sign) { whole(1) } else { whole(0) }
+
   Fraction(if comparison.accepts(sign) { 1 } else { 0 })
 }
 
 internal fn Region.complement(self) -> Region {
+  claim every x: Rational { result.has(x) == not @has(x) }
+
+  proof rational.zero_and_one(whole(1))
   Region { indicator: Table.constant(Fraction(1)).add(@indicator.neg()) }
 }
 
 internal fn Region.intersection(self, other: Region) -> Region {
+  claim every x: Rational { result.has(x) == (@has(x) and other.has(x)) }
+
   Region { indicator: @restrict(other.indicator) }
 }
 
 // The inputs that are in all of the regions. Halving keeps a long list from taking quadratic time.
 internal fn Region.common(regions: [Region]) -> Region {
+  decreases regions.size
+  claim every x: Rational {
+    result.has(x) == every region in regions { region.has(x) }
+  }
+
   if regions.is_empty() { return Region.everywhere() }
   if regions.size == 1 { return regions[0] }
   half = regions.size / 2
@@ -76,6 +123,10 @@ internal fn Region.common(regions: [Region]) -> Region {
 
 // Returns a function that's the same inside the region, and 0 outside it.
 internal fn Region.restrict(self, function: Table) -> Table {
+  claim every x: Rational {
+    result.meaning(x) == if @has(x) { function.meaning(x) } else { whole(0) }
+  }
+
   function.mul(@indicator) catch _ { panic("an indicator doesn't slope") }
 }
 

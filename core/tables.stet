@@ -27,7 +27,7 @@ Table is Equal
 // The function that a table stands for.
 pub spec fn Table.meaning(self, x: Rational) -> Rational { value_of(@first, @breakpoints, x) }
 
-spec fn value_of(first: Line, points: [Breakpoint], x: Rational) -> Rational {
+internal spec fn value_of(first: Line, points: [Breakpoint], x: Rational) -> Rational {
   last = points.last() else return first.meaning(x)
   if x.is_below(last.x.exact()) {
     value_of(first, points[..points.size - 1], x)
