@@ -36,7 +36,14 @@ pub type Step = flattening.Step
 pub type ParseError = scan.ParseError
 
 // Returns the formula's table, or fails if it uses a product where that's curved.
-pub fn flatten(whole: Formula) -> Table fails Curved { flattening.flatten(whole) }
+pub fn flatten(whole: Formula) -> Table fails Curved {
+  // The table gives what the formula gives, at every input.
+  claim every x: Fraction {
+    if succeeds { result.value_at(x) == whole.value_at(x) }
+  }
+
+  flattening.flatten(whole)
+}
 
 // Reads a formula from text, such as "if x < 100 then 2 else min(0.03 * x, 25)".
 pub fn parse(text: Str) -> Formula fails ParseError { parser.parse(text) }

@@ -3,8 +3,9 @@
 import ./formula { Branch, Condition, Formula }
 import ./fraction { Fraction }
 import ./interval { Interval }
-import ./joins { join, join_all, product }
+import ./joins { absolute, join_all, product, values_at }
 import ./line { Line }
+import ./rational { Rational, sum_of, whole }
 import ./region { Region }
 import ./tables { Curve, Table }
 
@@ -35,19 +36,26 @@ Curved is Shown {
 
 fn Curved.under(take self, step: Step) -> Curved { Curved { ..self, path: [step] + @path } }
 
-pub fn flatten(whole: Formula) -> Table fails Curved { table_of(whole, Region.everywhere()) }
+pub fn flatten(root: Formula) -> Table fails Curved {
+  claim every x: Rational {
+    if succeeds { result.meaning(x) == root.meaning(x) }
+  }
+
+  table_of(root, Region.everywhere())
+}
 
 // `used` is the inputs at which the branches above this part lead to it. A curve anywhere else
 // does no harm, and the table may have any value there.
 fn table_of(node: Formula, used: Region) -> Table fails Curved {
+  claim every x: Rational {
+    if succeeds and used.has(x) { result.meaning(x) == node.meaning(x) }
+  }
+
   match node {
     :x => Table.straight(Line { slope: Fraction(1), intercept: Fraction(0) })
     :number(number) => Table.constant(number)
     :negated(inner) => table_under(:inner, inner, used).neg()
-    :abs(inner) => {
-      function = table_under(:inner, inner, used)
-      join(function, :max, function.neg())
-    }
+    :abs(inner) => absolute(table_under(:inner, inner, used))
     :sum(terms) => join_all(:sum, tables_of(terms, used))
     :min(operands) => join_all(:min, tables_of(operands, used))
     :max(operands) => join_all(:max, tables_of(operands, used))
@@ -59,19 +67,65 @@ fn table_of(node: Formula, used: Region) -> Table fails Curved {
 }
 
 fn table_under(step: Step, node: Formula, used: Region) -> Table fails Curved {
+  claim every x: Rational {
+    if succeeds and used.has(x) { result.meaning(x) == node.meaning(x) }
+  }
+
   table_of(node, used) catch curved { fail curved.under(step) }
 }
 
 fn tables_of(operands: [Formula], used: Region) -> List<Table> fails Curved {
+  claim if succeeds { result.size == operands.size }
+  claim every x: Rational {
+    if succeeds and used.has(x) {
+      values_at(result, x) == operands.map(operand => operand.meaning(x))
+    }
+  }
+
   var functions = List<Table>()
-  for at, operand in operands { functions.push(table_under(:operand(at), operand, used)) }
+  for at, operand in operands {
+    invariant functions.size == at
+    invariant every x: Rational {
+      every i in 0..at {
+        if used.has(x) { functions[i].meaning(x) == operands[i].meaning(x) }
+      }
+    }
+
+    functions.push(table_under(:operand(at), operand, used))
+  }
+
   functions
+}
+
+spec fn first_met(branches: [Branch], x: Rational) -> Int? {
+  branches.map(branch => branch.condition.is_met(x)).find(true)
 }
 
 // Adds up the branches, each of which is made 0 wherever it isn't taken.
 fn table_of_cases(branches: [Branch], otherwise: Formula, used: Region) -> Table fails Curved {
+  claim every x: Rational {
+    if succeeds and used.has(x) {
+      result.meaning(x)
+        == if first_met(branches, x) is some(at) {
+          branches[at].value.meaning(x)
+        } else {
+          otherwise.meaning(x)
+        }
+    }
+  }
+
   var terms = List<Table>(), remaining = used
   for at, branch in branches {
+    invariant every x: Rational {
+      if used.has(x) {
+        if first_met(branches, x) is some(first) and first < at {
+          not remaining.has(x) and sum_of(values_at(terms, x)) == branches[first].value.meaning(x)
+        } else {
+          remaining.has(x) and sum_of(values_at(terms, x)) == whole(0)
+        }
+      }
+    }
+
     holds = region_under(:condition(at), branch.condition, remaining)
     taken = remaining.intersection(holds)
     terms.push(taken.restrict(table_under(:value(at), branch.value, taken)))
@@ -84,24 +138,46 @@ fn table_of_cases(branches: [Branch], otherwise: Formula, used: Region) -> Table
 
 // The inputs at which a condition holds. As with a table, that's only sure within `used`.
 fn region_of(condition: Condition, used: Region) -> Region fails Curved {
+  claim every x: Rational {
+    if succeeds and used.has(x) { result.has(x) == condition.is_met(x) }
+  }
+
   match condition {
-    :compare(left, comparison, right) => {
-      difference = table_under(:left, left, used).add(table_under(:right, right, used).neg())
-      Region.of(difference, comparison)
-    }
+    :compare(left, comparison, right) =>
+      Region.comparing(table_under(:left, left, used), comparison, table_under(:right, right, used))
     :all_of(parts) => Region.common(regions_of(parts, used))
-    :any_of(parts) =>
-      Region.common(regions_of(parts, used).map(each => each.complement())).complement()
+    :any_of(parts) => Region.union(regions_of(parts, used))
     :opposite(inner) => region_under(:inner, inner, used).complement()
   }
 }
 
 fn region_under(step: Step, condition: Condition, used: Region) -> Region fails Curved {
+  claim every x: Rational {
+    if succeeds and used.has(x) { result.has(x) == condition.is_met(x) }
+  }
+
   region_of(condition, used) catch curved { fail curved.under(step) }
 }
 
 fn regions_of(parts: [Condition], used: Region) -> List<Region> fails Curved {
+  claim if succeeds { result.size == parts.size }
+  claim every x: Rational {
+    if succeeds and used.has(x) {
+      every at, part in parts { result[at].has(x) == part.is_met(x) }
+    }
+  }
+
   var regions = List<Region>()
-  for at, part in parts { regions.push(region_under(:operand(at), part, used)) }
+  for at, part in parts {
+    invariant regions.size == at
+    invariant every x: Rational {
+      every i in 0..at {
+        if used.has(x) { regions[i].has(x) == parts[i].is_met(x) }
+      }
+    }
+
+    regions.push(region_under(:operand(at), part, used))
+  }
+
   regions
 }

@@ -55,11 +55,7 @@ pub spec fn Formula.meaning(self, x: Rational) -> Rational {
     :x => x
     :number(number) => number.exact()
     :negated(inner) => inner.meaning(x).negated()
-    :abs(inner) => if inner.meaning(x).sign() < 0 {
-      inner.meaning(x).negated()
-    } else {
-      inner.meaning(x)
-    }
+    :abs(inner) => inner.meaning(x).abs()
     :sum(terms) => sum_of(terms.map(term => term.meaning(x)))
     :product(factors) => product_of(factors.map(factor => factor.meaning(x)))
     :min(operands) => least_of(operands.map(operand => operand.meaning(x)))

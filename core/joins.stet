@@ -47,6 +47,14 @@ proof fn zero_factor(values: [Rational]) {
   if values.size > 0 { zero_factor(values[..values.size - 1]) }
 }
 
+internal fn absolute(function: Table) -> Table {
+  claim every x: Rational { result.meaning(x) == function.meaning(x).abs() } by {
+    unfold function.meaning(x).is_below(function.meaning(x).negated())
+  }
+
+  join(function, :max, function.neg())
+}
+
 internal fn join(left: Table, how: Join, right: Table) -> Table {
   claim every x: Rational {
     result.meaning(x) == how.of_two(left.meaning(x), right.meaning(x))

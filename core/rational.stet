@@ -96,6 +96,10 @@ pub spec fn whole(n: Int) -> Rational {
 
 pub spec fn Rational.negated(self) -> Rational { Rational { top: -@top, bottom: @bottom } }
 
+pub spec fn Rational.abs(self) -> Rational {
+  if @top < 0 { @negated() } else { self }
+}
+
 pub spec fn Rational.plus(self, other: Rational) -> Rational {
   opaque
   ratio(@top * other.bottom + other.top * @bottom, @bottom * other.bottom)

@@ -52,6 +52,17 @@ internal fn Region.of(function: Table, comparison: Comparison) -> Region {
   Region { indicator }
 }
 
+// The inputs at which two functions compare in this way.
+internal fn Region.comparing(left: Table, comparison: Comparison, right: Table) -> Region {
+  claim every x: Rational {
+    result.has(x) == comparison.accepts(left.meaning(x).order(right.meaning(x)))
+  } by {
+    rational.sign_of_difference(left.meaning(x), right.meaning(x))
+  }
+
+  Region.of(left.add(right.neg()), comparison)
+}
+
 // Sets the indicator from a breakpoint onward, as though the line after it went on forever.
 fn follow(edit indicator: Table, point: Breakpoint, comparison: Comparison) {
   claim every x: Rational {
@@ -119,6 +130,15 @@ internal fn Region.common(regions: [Region]) -> Region {
   if regions.size == 1 { return regions[0] }
   half = regions.size / 2
   Region.common(regions[..half]).intersection(Region.common(regions[half..]))
+}
+
+// The inputs that are in any of the regions.
+internal fn Region.union(regions: [Region]) -> Region {
+  claim every x: Rational {
+    result.has(x) == any region in regions { region.has(x) }
+  }
+
+  Region.common(regions.map(region => region.complement())).complement()
 }
 
 // Returns a function that's the same inside the region, and 0 outside it.
