@@ -42,6 +42,10 @@ pub fn flatten(whole: Formula) -> Table fails Curved {
     if succeeds { result.value_at(x) == whole.value_at(x) }
   }
 
+  claim every x: Rational {
+    if succeeds { result.meaning(x) == whole.meaning(x) }
+  }
+
   flattening.flatten(whole)
 }
 

@@ -11,6 +11,40 @@ pub spec fn Line.meaning(self, x: Rational) -> Rational {
   @slope.exact().times(x).plus(@intercept.exact())
 }
 
+internal proof fn Line.is_set_by_two_points(self, other: Line, u: Rational, v: Rational) {
+  require u != v, @meaning(u) == other.meaning(u), @meaning(v) == other.meaning(v)
+  claim self == other
+
+  (slope, intercept) =
+    (@slope.exact().minus(other.slope.exact()), @intercept.exact().minus(other.intercept.exact()))
+  @difference_at(other, u)
+  @difference_at(other, v)
+  rational.one_root(slope, intercept, u, v)
+  rational.sign_of_difference(@slope.exact(), other.slope.exact())
+  rational.sign_of_difference(@intercept.exact(), other.intercept.exact())
+}
+
+proof fn Line.difference_at(self, other: Line, x: Rational) {
+  require @meaning(x) == other.meaning(x)
+  claim @slope.exact()
+      .minus(other.slope.exact())
+      .times(x)
+      .plus(@intercept.exact().minus(other.intercept.exact()))
+    == whole(0)
+
+  (slope, intercept) = (other.slope.exact(), other.intercept.exact())
+  times_distributes(@slope.exact(), slope.negated(), x)
+  rational.sums_regroup(
+    @slope.exact().times(x),
+    slope.negated().times(x),
+    @intercept.exact(),
+    intercept.negated(),
+  )
+  rational.negation_distributes(slope, x)
+  rational.negation_distributes(slope.times(x), intercept)
+  rational.zero_and_one(@meaning(x))
+}
+
 pub fn Line.flat(take value: Fraction) -> Line {
   claim result.slope.exact() == whole(0) and result.intercept == old value
   claim every x: Rational { result.meaning(x) == (old value).exact() }

@@ -257,6 +257,34 @@ pub proof fn sign_of_difference(a: Rational, b: Rational) {
   order_is_total(a, b)
 }
 
+pub proof fn negation_distributes(a: Rational, b: Rational) {
+  claim a.negated().plus(b.negated()) == a.plus(b).negated()
+  claim a.negated().times(b) == a.times(b).negated()
+
+  times_distributes(a, b, whole(-1))
+  times_associates(a, b, whole(-1))
+  times_associates(a, whole(-1), b)
+  commutes(b, whole(-1))
+  zero_and_one(a)
+  zero_and_one(b)
+  zero_and_one(a.plus(b))
+  zero_and_one(a.times(b))
+}
+
+// A line that's zero at two inputs is zero everywhere.
+pub proof fn one_root(slope: Rational, intercept: Rational, u: Rational, v: Rational) {
+  require u != v,
+    slope.times(u).plus(intercept) == whole(0),
+    slope.times(v).plus(intercept) == whole(0)
+  claim slope == whole(0) and intercept == whole(0)
+
+  sign_of_difference(slope.times(u), intercept.negated())
+  commutes(slope, u)
+  sign_of_line(slope, intercept, u, v)
+  zero_and_one(slope)
+  zero_and_one(intercept)
+}
+
 // A line has its slope's sign above its root, and the opposite sign below.
 pub proof fn sign_of_line(slope: Rational, intercept: Rational, root: Rational, x: Rational) {
   require root.times(slope) == intercept.negated()
@@ -304,6 +332,31 @@ pub proof fn multiplying_by_zero_or_one(a: Rational, b: Rational) {
 
   zero_and_one(a)
   zero_and_one(b)
+}
+
+pub spec fn above(a: Rational) -> Rational {
+  opaque
+
+  claim a.is_below(result)
+
+  whole(magnitude(a.top) + 1)
+}
+
+pub spec fn below(a: Rational) -> Rational {
+  opaque
+
+  claim result.is_below(a)
+
+  whole(-magnitude(a.top) - 1)
+}
+
+pub spec fn between(a: Rational, b: Rational) -> Rational {
+  opaque
+
+  require a.is_below(b)
+  claim a.is_below(result) and result.is_below(b)
+
+  ratio(a.top + b.top, a.bottom + b.bottom)
 }
 
 pub spec fn Rational.min(self, other: Rational) -> Rational {

@@ -1,13 +1,13 @@
 // A function of x that's straight between its breakpoints, and the sums and products of two.
 
-part pieces, shape, solve, table_lemmas, write_back
+part pieces, shape, solve, table_lemmas, uniqueness, write_back
 
 import ./flatten { flatten }
 import ./formula { Branch, Condition, Formula, Operands }
 import ./fraction { Fraction }
 import ./interval { Bound, Interval }
 import ./line { Line }
-import ./rational { Rational }
+import ./rational { Rational, whole }
 import ./region { Region }
 
 // An input where the function leaves its line. It has `value` exactly there, and follows `after`
@@ -18,9 +18,7 @@ pub data Breakpoint { x: Fraction, value: Fraction, after: Line }
 // is needless, so each function has just one table, and `==` compares functions.
 pub type Table { pub readonly first: Line, pub readonly breakpoints: List<Breakpoint> }
   claim are_in_order(@breakpoints)
-  claim every at, point in @breakpoints {
-    not is_needless(last_line(@first, @breakpoints[..at]), point)
-  }
+  claim has_none_needless(@first, @breakpoints)
 
 Table is Equal
 
@@ -49,6 +47,10 @@ spec fn are_in_order(points: [Breakpoint]) -> Bool {
   every j in 0..points.size {
     every i in 0..j { points[i].x.exact().is_below(points[j].x.exact()) }
   }
+}
+
+spec fn has_none_needless(first: Line, points: [Breakpoint]) -> Bool {
+  every at, point in points { not is_needless(last_line(first, points[..at]), point) }
 }
 
 spec fn is_needless(before: Line, point: Breakpoint) -> Bool {
