@@ -11,6 +11,8 @@ pub spec fn Line.meaning(self, x: Rational) -> Rational {
   @slope.exact().times(x).plus(@intercept.exact())
 }
 
+internal spec fn Line.is_level(self) -> Bool { @slope.exact() == whole(0) }
+
 internal proof fn Line.is_set_by_two_points(self, other: Line, u: Rational, v: Rational) {
   require u != v, @meaning(u) == other.meaning(u), @meaning(v) == other.meaning(v)
   claim self == other
@@ -46,7 +48,7 @@ proof fn Line.difference_at(self, other: Line, x: Rational) {
 }
 
 pub fn Line.flat(take value: Fraction) -> Line {
-  claim result.slope.exact() == whole(0) and result.intercept == old value
+  claim result.is_level() and result.intercept == old value
   claim every x: Rational { result.meaning(x) == (old value).exact() }
 
   Line { slope: Fraction(0), intercept: value }
@@ -87,7 +89,8 @@ internal fn Line.scaled(self, factor: Fraction) -> Line {
 
 // Returns none if both lines slope, since their product is then curved.
 internal fn Line.mul(self, other: Line) -> Line? {
-  claim (result is none) == (not @is_flat() and not other.is_flat())
+  claim (result is none) == (not @is_level() and not other.is_level())
+  claim if @is_level() and other.is_level() { result is some(product) and product.is_level() }
   claim every x: Rational {
     if result is some(product) { product.meaning(x) == @meaning(x).times(other.meaning(x)) }
   } by {
@@ -100,7 +103,7 @@ internal fn Line.mul(self, other: Line) -> Line? {
 
 // Returns where the line crosses zero, or none if it's flat.
 internal fn Line.root(self) -> Fraction? {
-  claim (result is none) == @is_flat()
+  claim (result is none) == @is_level()
   claim every x: Rational {
     if result is some(root) {
       @meaning(x).sign() == x.order(root.exact()) * @slope.exact().sign()

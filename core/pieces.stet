@@ -4,32 +4,70 @@ part of tables
 
 pub data Piece { interval: Interval, line: Line }
 
+// The function is on the piece's line, all through the piece's interval.
+pub spec fn Table.has_piece(self, given: Piece) -> Bool {
+  every x: Rational {
+    if given.interval.covers(x) { given.line.meaning(x) == @meaning(x) }
+  }
+}
+
+// How many of the pieces cover x.
+pub spec fn pieces_at(pieces: [Piece], x: Rational) -> Int {
+  opaque
+  pieces.count(each => each.interval.covers(x))
+}
+
 // Returns the pieces from left to right. Each input is in exactly one. A breakpoint goes with the
 // piece on its right if it's on that line, or else with the one on its left. If it's on neither, it
 // has a flat piece to itself.
 pub fn Table.pieces(self) -> List<Piece> {
-  var pieces = List<Piece>(), low = Bound.unbounded
-  for at, point in @breakpoints {
-    before = @line_after(at)
-    if point.after.value_at(point.x) == point.value {
-      pieces.push(piece(low, :open(point.x), before))
-      low = :closed(point.x)
-    } else if before.value_at(point.x) == point.value {
-      pieces.push(piece(low, :closed(point.x), before))
-      low = :open(point.x)
-    } else {
-      pieces.push(piece(low, :open(point.x), before))
-      pieces.push(Piece { interval: Interval.point(point.x), line: Line.flat(point.value) })
-      low = :open(point.x)
-    }
+  claim every x: Rational { pieces_at(result, x) == 1 }
+  claim every each in result { @has_piece(each) }
+  claim if @is_stepped() {
+    every each in result { each.line.is_level() }
   }
 
-  pieces.push(piece(low, :unbounded, @line_after(@breakpoints.size)))
+  var pieces = List<Piece>(), low = Bound.unbounded
+  for at, point in @breakpoints {
+    invariant @starts_piece(at, low)
+    invariant every x: Rational {
+      pieces_at(pieces, x) == if low.allows_above(x) { 0 } else { 1 }
+    }
+
+    invariant every each in pieces { @has_piece(each) }
+    invariant if @is_stepped() {
+      every each in pieces { each.line.is_level() }
+    }
+
+    proof {
+      @follows_line(at, low)
+      @look_up(at, point.x.exact())
+    }
+
+    prove every x: Rational { x.is_below(point.x.exact()) or low.allows_above(x) }
+    before = @line_after(at)
+    goes_right = point.after.value_at(point.x) == point.value
+    goes_left = not goes_right and before.value_at(point.x) == point.value
+    add_piece(edit pieces, Interval { low, high: Bound.at(point.x, goes_left) }, before)
+    if not goes_left and not goes_right {
+      add_piece(edit pieces, Interval.point(point.x), Line.flat(point.value))
+    }
+
+    low = Bound.at(point.x, goes_right)
+  }
+
+  proof @follows_line(@breakpoints.size, low)
+  add_piece(edit pieces, Interval { low, high: :unbounded }, @line_after(@breakpoints.size))
   pieces
 }
 
-fn piece(take low: Bound, take high: Bound, take on: Line) -> Piece {
-  Piece { interval: Interval { low, high }, line: on }
+fn add_piece(edit pieces: List<Piece>, covered: Interval, followed: Line) {
+  claim pieces == old pieces + [Piece { interval: covered, line: followed }]
+  claim every x: Rational {
+    pieces_at(pieces, x) == pieces_at(old pieces, x) + if covered.covers(x) { 1 } else { 0 }
+  }
+
+  pieces.push(Piece { interval: covered, line: followed })
 }
 
 // Prints a row for each piece, as in "0 <= x < 10: 2 * x + 1".

@@ -5,12 +5,13 @@
 
 import ./formula { Comparison }
 import ./fraction { Fraction }
-import ./interval { Interval }
+import ./interval { Interval, covering }
 import ./line { Line }
 import ./rational { Rational, whole }
-import ./tables { Breakpoint, Table, value_of }
+import ./tables { Breakpoint, Table, pieces_at, value_of }
 
 internal type Region { indicator: Table }
+  claim @indicator.is_stepped()
   claim every x: Rational {
     @indicator.meaning(x) == whole(0) or @indicator.meaning(x) == whole(1)
   }
@@ -41,6 +42,7 @@ internal fn Region.of(function: Table, comparison: Comparison) -> Region {
 
   // A line's crossing may lie beyond its piece, and then the next breakpoint replaces it.
   for at, point in function.breakpoints {
+    invariant indicator.is_stepped()
     invariant every x: Rational {
       indicator.meaning(x)
         == indication(comparison, value_of(function.first, function.breakpoints[..at], x))
@@ -65,6 +67,7 @@ internal fn Region.comparing(left: Table, comparison: Comparison, right: Table) 
 
 // Sets the indicator from a breakpoint onward, as though the line after it went on forever.
 fn follow(edit indicator: Table, point: Breakpoint, comparison: Comparison) {
+  claim if (old indicator).is_stepped() { indicator.is_stepped() }
   claim every x: Rational {
     indicator.meaning(x)
       == if x.is_below(point.x.exact()) {
@@ -143,6 +146,7 @@ internal fn Region.union(regions: [Region]) -> Region {
 
 // Returns a function that's the same inside the region, and 0 outside it.
 internal fn Region.restrict(self, function: Table) -> Table {
+  claim if function.is_stepped() { result.is_stepped() }
   claim every x: Rational {
     result.meaning(x) == if @has(x) { function.meaning(x) } else { whole(0) }
   }
@@ -152,9 +156,33 @@ internal fn Region.restrict(self, function: Table) -> Table {
 
 // The region's unbroken parts, from left to right.
 internal fn Region.intervals(self) -> List<Interval> {
+  claim every x: Rational {
+    covering(result, x) == if @has(x) { 1 } else { 0 }
+  }
+
   var intervals = List<Interval>()
-  for piece in @indicator.pieces() {
-    if not piece.line.intercept.is_zero() { intervals.push(piece.interval) }
+  pieces = @indicator.pieces()
+  for at, piece in pieces {
+    invariant every x: Rational {
+      covering(intervals, x) == if @has(x) { pieces_at(pieces[..at], x) } else { 0 }
+    }
+
+    is_inside = not piece.line.intercept.is_zero()
+    prove every x: Rational {
+      if piece.interval.covers(x) { @has(x) == is_inside }
+    }
+
+    prove every x: Rational {
+      pieces_at(pieces[..at + 1], x)
+        == pieces_at(pieces[..at], x) + if piece.interval.covers(x) { 1 } else { 0 }
+    }
+
+    prove every x: Rational {
+      covering(intervals + [piece.interval], x)
+        == covering(intervals, x) + if piece.interval.covers(x) { 1 } else { 0 }
+    }
+
+    if is_inside { intervals.push(piece.interval) }
   }
 
   intervals

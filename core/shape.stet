@@ -74,16 +74,12 @@ fn Table.stretches(self, trend: Trend) -> List<Interval> {
     if joins_left and joins_right { continue }
 
     if start is some(low) {
-      stretches.push(Interval { low, high: bound(passage.x, joins_left) })
+      stretches.push(Interval { low, high: Bound.at(passage.x, joins_left) })
     }
 
-    start = if fits_after { bound(passage.x, joins_right) } else { none }
+    start = if fits_after { Bound.at(passage.x, joins_right) } else { none }
   }
 
   if start is some(low) { stretches.push(Interval { low, high: :unbounded }) }
   stretches
-}
-
-fn bound(take x: Fraction, is_closed: Bool) -> Bound {
-  if is_closed { :closed(x) } else { :open(x) }
 }

@@ -41,3 +41,22 @@ proof fn Table.look_up(self, passed: Int, x: Rational) {
     later_points_are_ignored(@first, @breakpoints, passed, x)
   }
 }
+
+// `low` is a right start for the piece that follows this many breakpoints.
+spec fn Table.starts_piece(self, passed: Int, low: Bound) -> Bool {
+  point = @breakpoints.get(passed - 1) else return low is :unbounded
+  low == :open(point.x)
+    or (low == :closed(point.x) and point.after.meaning(point.x.exact()) == point.value.exact())
+}
+
+// From such a start up to the next breakpoint, the function follows one line.
+proof fn Table.follows_line(self, passed: Int, low: Bound) {
+  require 0 <= passed <= @breakpoints.size, @starts_piece(passed, low)
+  claim every x: Rational {
+    if low.allows_above(x) and @is_before(passed, x) {
+      @meaning(x) == last_line(@first, @breakpoints[..passed]).meaning(x)
+    }
+  } by {
+    later_points_are_ignored(@first, @breakpoints, passed, x)
+  }
+}

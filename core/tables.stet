@@ -5,7 +5,7 @@ part pieces, shape, solve, table_lemmas, uniqueness, write_back
 import ./flatten { flatten }
 import ./formula { Branch, Condition, Formula, Operands }
 import ./fraction { Fraction }
-import ./interval { Bound, Interval }
+import ./interval { Bound, Interval, covering }
 import ./line { Line }
 import ./rational { Rational, whole }
 import ./region { Region }
@@ -39,6 +39,11 @@ pub spec fn Breakpoint.meaning(self, x: Rational) -> Rational {
   if x == @x.exact() { @value.exact() } else { @after.meaning(x) }
 }
 
+// Every line in the table is flat.
+internal spec fn Table.is_stepped(self) -> Bool {
+  @first.is_level() and every point in @breakpoints { point.after.is_level() }
+}
+
 spec fn last_line(first: Line, points: [Breakpoint]) -> Line {
   if points.last() is some(last) { last.after } else { first }
 }
@@ -64,6 +69,7 @@ internal fn Table.straight(take only: Line) -> Table {
 }
 
 internal fn Table.constant(take value: Fraction) -> Table {
+  claim result.is_stepped()
   claim every x: Rational { result.meaning(x) == (old value).exact() }
 
   Table.straight(Line.flat(value))
@@ -113,6 +119,7 @@ fn Table.has_breakpoint(self, index: Size, x: Fraction) -> Bool {
 // Makes the function follow `point` from its input onward, and leaves it alone below that.
 // Every breakpoint is added here, which is what keeps a table in its one form.
 internal fn Table.set_from(edit self, take point: Breakpoint) {
+  claim if (old self).is_stepped() and (old point).after.is_level() { @is_stepped() }
   claim every x: Rational {
     @meaning(x)
       == if x.is_below((old point).x.exact()) {
@@ -139,12 +146,15 @@ internal fn Table.set_from(edit self, take point: Breakpoint) {
 internal data Curve { stretch: Interval }
 
 internal fn Table.add(self, other: Table) -> Table {
+  claim if @is_stepped() and other.is_stepped() { result.is_stepped() }
   claim every x: Rational { result.meaning(x) == @meaning(x).plus(other.meaning(x)) }
 
   combine(self, :add, other) catch _ { panic("a sum of lines is straight") }
 }
 
 internal fn Table.mul(self, other: Table) -> Table fails Curve {
+  claim if @is_stepped() or other.is_stepped() { succeeds }
+  claim if @is_stepped() and other.is_stepped() { succeeds and result.is_stepped() }
   claim every x: Rational {
     if succeeds { result.meaning(x) == @meaning(x).times(other.meaning(x)) }
   }
@@ -153,6 +163,7 @@ internal fn Table.mul(self, other: Table) -> Table fails Curve {
 }
 
 internal fn Table.neg(self) -> Table {
+  claim if @is_stepped() { result.is_stepped() }
   claim every x: Rational { result.meaning(x) == @meaning(x).negated() } by {
     rational.zero_and_one(@meaning(x))
   }
@@ -193,6 +204,8 @@ fn Operation.on_lines(self, left: Line, right: Line) -> Line? {
 
 // Walks through the breakpoints of both tables in order. `i` and `j` count those that are behind.
 fn combine(left: Table, operation: Operation, right: Table) -> Table fails Curve {
+  claim if operation == :add or left.is_stepped() or right.is_stepped() { succeeds }
+  claim if left.is_stepped() and right.is_stepped() { succeeds and result.is_stepped() }
   claim every x: Rational {
     if succeeds {
       result.meaning(x) == operation.apply(left.meaning(x), right.meaning(x))
@@ -215,6 +228,7 @@ fn combine(left: Table, operation: Operation, right: Table) -> Table fails Curve
 
   var combined = Table.straight(first), i: Size = 0, j: Size = 0
   while next_breakpoint(left, i, right, j) is some(x) {
+    invariant if left.is_stepped() and right.is_stepped() { combined.is_stepped() }
     invariant i <= left.breakpoints.size and j <= right.breakpoints.size
     invariant if i > 0 and j < right.breakpoints.size {
       left.breakpoints[i - 1].x.exact().is_below(right.breakpoints[j].x.exact())
