@@ -47,6 +47,7 @@ pub fn flatten(root: Formula) -> Table fails Curved {
 // `used` is the inputs at which the branches above this part lead to it. A curve anywhere else
 // does no harm, and the table may have any value there.
 fn table_of(node: Formula, used: Region) -> Table fails Curved {
+  claim terminates
   claim every x: Rational {
     if succeeds and used.has(x) { result.meaning(x) == node.meaning(x) }
   }
@@ -54,6 +55,7 @@ fn table_of(node: Formula, used: Region) -> Table fails Curved {
   match node {
     :x => Table.straight(Line { slope: Fraction(1), intercept: Fraction(0) })
     :number(number) => Table.constant(number)
+    // allow(deep-input): it goes as deep as the caller's tree, and `parse` limits that for text.
     :negated(inner) => table_under(:inner, inner, used).neg()
     :abs(inner) => absolute(table_under(:inner, inner, used))
     :sum(terms) => join_all(:sum, tables_of(terms, used))

@@ -25,6 +25,7 @@ fn read_formula(edit input: Scanner) -> Formula {
 
   var branches = List<Branch>()
   while input.eat_keyword("if", word_bytes) {
+    // allow(deep-input): a test reads, flattens and prints the deepest text that this allows.
     condition = read_condition(edit input)
     expect_keyword(edit input, "then")
     branches.push(Branch { condition, value: read_formula(edit input) })
