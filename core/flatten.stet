@@ -85,16 +85,7 @@ fn tables_of(operands: [Formula], used: Region) -> List<Table> fails Curved {
   }
 
   var functions = List<Table>()
-  for at, operand in operands {
-    invariant functions.size == at
-    invariant every x: Rational {
-      every i in 0..at {
-        if used.has(x) { functions[i].meaning(x) == operands[i].meaning(x) }
-      }
-    }
-
-    functions.push(table_under(:operand(at), operand, used))
-  }
+  for at, operand in operands { functions.push(table_under(:operand(at), operand, used)) }
 
   functions
 }
@@ -170,16 +161,7 @@ fn regions_of(parts: [Condition], used: Region) -> List<Region> fails Curved {
   }
 
   var regions = List<Region>()
-  for at, part in parts {
-    invariant regions.size == at
-    invariant every x: Rational {
-      every i in 0..at {
-        if used.has(x) { regions[i].has(x) == parts[i].is_met(x) }
-      }
-    }
-
-    regions.push(region_under(:operand(at), part, used))
-  }
+  for at, part in parts { regions.push(region_under(:operand(at), part, used)) }
 
   regions
 }

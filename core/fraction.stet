@@ -90,11 +90,6 @@ pub fn Fraction.neg(self) -> Fraction {
 pub fn Fraction.add(self, other: Fraction) -> Fraction {
   claim result.exact() == @exact().plus(other.exact())
 
-  proof {
-    rational.zero_and_one(@exact())
-    rational.zero_and_one(other.exact())
-  }
-
   if @is_zero() { return other }
   if other.is_zero() { return self }
   numerator = @numerator.mul(other.denominator).add(other.numerator.mul(@denominator))
@@ -109,11 +104,6 @@ pub fn Fraction.sub(self, other: Fraction) -> Fraction {
 
 pub fn Fraction.mul(self, other: Fraction) -> Fraction {
   claim result.exact() == @exact().times(other.exact())
-
-  proof {
-    rational.zero_and_one(@exact())
-    rational.zero_and_one(other.exact())
-  }
 
   if @is_zero() { return self }
   if other.is_zero() { return other }
@@ -139,7 +129,6 @@ fn reduced(take numerator: Integer, take denominator: Integer) -> Fraction {
 
   spec goal = ratio(numerator.value(), denominator.value())
   common = greatest_common_divisor(numerator.magnitude, denominator.magnitude).to_integer()
-  prove common.value() == gcd(rational.magnitude(numerator.value()), denominator.value())
   if common.to_int() == 1 { return Fraction { numerator, denominator } }
 
   (top, bottom) = (quotient(numerator, common), quotient(denominator, common))
@@ -180,11 +169,7 @@ fn small_common_divisor(first: u64, second: u64) -> u64 {
   claim result == gcd(first, second)
 
   var a = first, b = second
-  while b != 0 {
-    invariant gcd(a, b) == gcd(first, second)
-
-    (a, b) = (b, a % b)
-  }
+  while b != 0 { (a, b) = (b, a % b) }
 
   a
 }

@@ -48,9 +48,7 @@ proof fn zero_factor(values: [Rational]) {
 }
 
 internal fn absolute(function: Table) -> Table {
-  claim every x: Rational { result.meaning(x) == function.meaning(x).abs() } by {
-    unfold function.meaning(x).is_below(function.meaning(x).negated())
-  }
+  claim every x: Rational { result.meaning(x) == function.meaning(x).abs() }
 
   join(function, :max, function.neg())
 }

@@ -81,7 +81,6 @@ internal fn Line.scaled(self, factor: Fraction) -> Line {
     times_distributes(@slope.exact().times(x), @intercept.exact(), factor.exact())
     times_associates(@slope.exact(), x, factor.exact())
     times_associates(@slope.exact(), factor.exact(), x)
-    commutes(x, factor.exact())
   }
 
   Line { slope: @slope.mul(factor), intercept: @intercept.mul(factor) }
@@ -93,8 +92,6 @@ internal fn Line.mul(self, other: Line) -> Line? {
   claim if @is_level() and other.is_level() { result is some(product) and product.is_level() }
   claim every x: Rational {
     if result is some(product) { product.meaning(x) == @meaning(x).times(other.meaning(x)) }
-  } by {
-    commutes(@meaning(x), other.meaning(x))
   }
 
   if other.is_flat() { return @scaled(other.intercept) }

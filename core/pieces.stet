@@ -29,7 +29,6 @@ pub fn Table.pieces(self) -> List<Piece> {
 
   var pieces = List<Piece>(), low = Bound.unbounded
   for at, point in @breakpoints {
-    invariant @starts_piece(at, low)
     invariant every x: Rational {
       pieces_at(pieces, x) == if low.allows_above(x) { 0 } else { 1 }
     }

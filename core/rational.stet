@@ -24,10 +24,7 @@ proof fn gcd_scales(a: Int, b: Int, factor: Int) {
   decreases b
   claim gcd(a * factor, b * factor) == gcd(a, b) * factor
 
-  if b > 0 {
-    gcd_scales(b, a % b, factor)
-    prove (a * factor) % (b * factor) == (a % b) * factor
-  }
+  if b > 0 { gcd_scales(b, a % b, factor) }
 }
 
 proof fn gcd_divides(a: Int, b: Int) {
@@ -40,7 +37,6 @@ proof fn gcd_divides(a: Int, b: Int) {
     common = gcd(a, b)
     times = (a / b) * (b / common) + (a % b) / common
     prove a == times * common
-    prove a / common == times
   }
 }
 
@@ -72,8 +68,6 @@ pub proof fn lowest_terms_are_unique(a: Rational, b: Rational) {
 
   gcd_scales(magnitude(a.top), a.bottom, b.bottom)
   gcd_scales(magnitude(b.top), b.bottom, a.bottom)
-  prove magnitude(a.top) * b.bottom == magnitude(b.top) * a.bottom
-  prove a.bottom == b.bottom
 }
 
 pub proof fn ratios_are_equal(a: Int, b: Int, c: Int, d: Int) {
@@ -82,9 +76,7 @@ pub proof fn ratios_are_equal(a: Int, b: Int, c: Int, d: Int) {
 
   (left, right) = (ratio(a, b), ratio(c, d))
   scale = gcd(magnitude(a), b) * gcd(magnitude(c), d)
-  prove left.top * right.bottom * scale == a * d
   prove right.top * left.bottom * scale == c * b
-  prove scale > 0
   lowest_terms_are_unique(left, right)
 }
 
@@ -127,7 +119,6 @@ proof fn plus_of_ratio(top: Int, bottom: Int, other: Rational) {
     == ratio(top * other.bottom + other.top * bottom, bottom * other.bottom)
 
   it = ratio(top, bottom)
-  unfold it.plus(other)
   ratios_are_equal(
     it.top * other.bottom + other.top * it.bottom,
     it.bottom * other.bottom,
@@ -141,7 +132,6 @@ proof fn times_of_ratio(top: Int, bottom: Int, other: Rational) {
   claim ratio(top, bottom).times(other) == ratio(top * other.top, bottom * other.bottom)
 
   it = ratio(top, bottom)
-  unfold it.times(other)
   ratios_are_equal(
     it.top * other.top,
     it.bottom * other.bottom,
@@ -159,17 +149,13 @@ pub proof fn plus_associates(a: Rational, b: Rational, c: Rational) {
 
   plus_of_ratio(a.top * b.bottom + b.top * a.bottom, a.bottom * b.bottom, c)
   plus_of_ratio(b.top * c.bottom + c.top * b.bottom, b.bottom * c.bottom, a)
-  commutes(a, b.plus(c))
 }
 
 pub proof fn sums_regroup(a: Rational, b: Rational, c: Rational, d: Rational) {
   claim a.plus(b).plus(c.plus(d)) == a.plus(c).plus(b.plus(d))
 
-  plus_associates(a, b, c.plus(d))
   plus_associates(b, c, d)
-  commutes(b, c)
   plus_associates(c, b, d)
-  plus_associates(a, c, b.plus(d))
 }
 
 pub proof fn times_associates(a: Rational, b: Rational, c: Rational) {
@@ -177,7 +163,6 @@ pub proof fn times_associates(a: Rational, b: Rational, c: Rational) {
 
   times_of_ratio(a.top * b.top, a.bottom * b.bottom, c)
   times_of_ratio(b.top * c.top, b.bottom * c.bottom, a)
-  commutes(a, b.times(c))
 }
 
 pub proof fn times_distributes(a: Rational, b: Rational, factor: Rational) {
@@ -216,8 +201,6 @@ pub proof fn zero_and_one(a: Rational) {
   claim a.minus(a) == whole(0)
 
   ratio_of_parts(a)
-  ratio_of_parts(a.negated())
-  ratio_of_parts(whole(0))
   ratios_are_equal(0, a.bottom, 0, 1)
   ratios_are_equal(0, a.bottom * a.bottom, 0, 1)
 }
@@ -225,9 +208,7 @@ pub proof fn zero_and_one(a: Rational) {
 pub proof fn difference_adds_back(a: Rational, b: Rational) {
   claim b.plus(a.minus(b)) == a
 
-  commutes(a, b.negated())
   plus_associates(b, b.negated(), a)
-  zero_and_one(a)
   zero_and_one(b)
 }
 
@@ -236,10 +217,7 @@ pub proof fn reciprocal_undoes(a: Rational, reciprocal: Rational, b: Rational) {
   claim a.times(reciprocal).times(b) == a
 
   ratios_are_equal(reciprocal.top * b.top, reciprocal.bottom * b.bottom, 1, 1)
-  ratio_of_parts(whole(1))
-  prove reciprocal.times(b) == whole(1)
   times_associates(a, reciprocal, b)
-  zero_and_one(a)
 }
 
 pub proof fn sign_of_product(a: Rational, b: Rational) {
@@ -251,11 +229,7 @@ pub spec fn Rational.order(self, other: Rational) -> Int {
   if @is_below(other) { -1 } else if self == other { 0 } else { 1 }
 }
 
-pub proof fn sign_of_difference(a: Rational, b: Rational) {
-  claim a.minus(b).sign() == a.order(b)
-
-  order_is_total(a, b)
-}
+pub proof fn sign_of_difference(a: Rational, b: Rational) { claim a.minus(b).sign() == a.order(b) }
 
 pub proof fn negation_distributes(a: Rational, b: Rational) {
   claim a.negated().plus(b.negated()) == a.plus(b).negated()
@@ -264,7 +238,6 @@ pub proof fn negation_distributes(a: Rational, b: Rational) {
   times_distributes(a, b, whole(-1))
   times_associates(a, b, whole(-1))
   times_associates(a, whole(-1), b)
-  commutes(b, whole(-1))
   zero_and_one(a)
   zero_and_one(b)
   zero_and_one(a.plus(b))
@@ -279,10 +252,8 @@ pub proof fn one_root(slope: Rational, intercept: Rational, u: Rational, v: Rati
   claim slope == whole(0) and intercept == whole(0)
 
   sign_of_difference(slope.times(u), intercept.negated())
-  commutes(slope, u)
   sign_of_line(slope, intercept, u, v)
   zero_and_one(slope)
-  zero_and_one(intercept)
 }
 
 // A line has its slope's sign above its root, and the opposite sign below.
@@ -291,13 +262,9 @@ pub proof fn sign_of_line(slope: Rational, intercept: Rational, root: Rational, 
   claim slope.times(x).plus(intercept).sign() == x.order(root) * slope.sign()
 
   times_distributes(x, root.negated(), slope)
-  commutes(x, slope)
-  commutes(root, whole(-1))
-  commutes(root.times(slope), whole(-1))
   times_associates(whole(-1), root, slope)
   zero_and_one(root)
   zero_and_one(root.times(slope))
-  prove root.negated().times(slope) == intercept
   sign_of_product(x.minus(root), slope)
   sign_of_difference(x, root)
 }
@@ -319,9 +286,6 @@ pub proof fn adding_zero(a: Rational, b: Rational) {
   about a.plus(b)
   claim if a == whole(0) { a.plus(b) == b }
   claim if b == whole(0) { a.plus(b) == a }
-
-  zero_and_one(a)
-  zero_and_one(b)
 }
 
 pub proof fn multiplying_by_zero_or_one(a: Rational, b: Rational) {

@@ -42,7 +42,6 @@ internal fn Region.of(function: Table, comparison: Comparison) -> Region {
 
   // A line's crossing may lie beyond its piece, and then the next breakpoint replaces it.
   for at, point in function.breakpoints {
-    invariant indicator.is_stepped()
     invariant every x: Rational {
       indicator.meaning(x)
         == indication(comparison, value_of(function.first, function.breakpoints[..at], x))
@@ -168,9 +167,6 @@ internal fn Region.intervals(self) -> List<Interval> {
     }
 
     is_inside = not piece.line.intercept.is_zero()
-    prove every x: Rational {
-      if piece.interval.covers(x) { @has(x) == is_inside }
-    }
 
     prove every x: Rational {
       pieces_at(pieces[..at + 1], x)

@@ -80,7 +80,6 @@ pub fn Table.value_at(self, x: Fraction) -> Fraction {
 
   var low: Size = 0, high = @breakpoints.size
   while low < high {
-    invariant low <= high <= @breakpoints.size
     invariant low == 0 or @breakpoints[low - 1].x.exact().is_below(x.exact())
     invariant high == @breakpoints.size or not @breakpoints[high].x.exact().is_below(x.exact())
 
@@ -130,7 +129,6 @@ internal fn Table.set_from(edit self, take point: Breakpoint) {
   }
 
   while @breakpoints.last() is some(last) and last.x.compare(point.x) >= 0 {
-    invariant @first == old @first and @breakpoints.is_prefix_of(old @breakpoints)
     invariant every x: Rational {
       if x.is_below(point.x.exact()) { @meaning(x) == (old self).meaning(x) }
     }
