@@ -9,20 +9,22 @@ import ./core/fraction
 import ./core/interval
 import ./core/line
 import ./core/parser
-import ./core/tables
 import ./core/rational
+import ./core/tables
 
-pub type Rational = rational.Rational
-
+// Exact numbers. A Rational is only for claims, where it stands for a Fraction's value.
 pub type Fraction = fraction.Fraction
 pub type Denominator = fraction.Denominator
+pub type Rational = rational.Rational
 
+// The tree of a formula.
 pub type Formula = formula.Formula
 pub type Operands = formula.Operands
 pub type Branch = formula.Branch
 pub type Condition = formula.Condition
 pub type Comparison = formula.Comparison
 
+// A table, and what its methods return.
 pub type Table = tables.Table
 pub type Breakpoint = tables.Breakpoint
 pub type Piece = tables.Piece
@@ -31,6 +33,7 @@ pub type Line = line.Line
 pub type Interval = interval.Interval
 pub type Bound = interval.Bound
 
+// Why a formula or a text is refused.
 pub type Curved = flattening.Curved
 pub type Step = flattening.Step
 pub type ParseError = scan.ParseError

@@ -90,6 +90,7 @@ fn tables_of(operands: [Formula], used: Region) -> List<Table> fails Curved {
   functions
 }
 
+// The position of the branch that x takes.
 spec fn first_met(branches: [Branch], x: Rational) -> Int? {
   branches.map(branch => branch.condition.is_met(x)).find(true)
 }

@@ -228,6 +228,8 @@ fn combine(left: Table, operation: Operation, right: Table) -> Table fails Curve
   while next_breakpoint(left, i, right, j) is some(x) {
     invariant if left.is_stepped() and right.is_stepped() { combined.is_stepped() }
     invariant i <= left.breakpoints.size and j <= right.breakpoints.size
+
+    // Each breakpoint that's behind us is below each one that's ahead, in either table.
     invariant if i > 0 and j < right.breakpoints.size {
       left.breakpoints[i - 1].x.exact().is_below(right.breakpoints[j].x.exact())
     }
@@ -236,6 +238,7 @@ fn combine(left: Table, operation: Operation, right: Table) -> Table fails Curve
       right.breakpoints[j - 1].x.exact().is_below(left.breakpoints[i].x.exact())
     }
 
+    // The result is right up to the next breakpoint.
     invariant every y: Rational {
       if left.is_before(i, y) and right.is_before(j, y) {
         combined.meaning(y) == operation.apply(left.meaning(y), right.meaning(y))
