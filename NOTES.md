@@ -18,3 +18,15 @@
 5. Solving for a target finds every input that gives it, and no other.
 6. No jump, flat stretch or falling stretch is missed or made up.
 7. The formula that's written back from a table describes the same function.
+
+## Other rules
+- The inputs are all the rational numbers, so a fee's table covers negative amounts too.
+- A breakpoint goes with the piece on its right if it's on that line, or else with the one on its
+  left. If it's on neither, it's a piece of one input, which is a jump and not a flat stretch.
+- A falling stretch runs on through a bend or a downward jump, and ends at an upward one.
+- The first branch whose condition holds is taken. A condition is used wherever no earlier branch
+  was taken, and all of it counts there: `and` and `or` don't stop early to skip a curved product.
+- If several products are curved, the first in reading order is reported, and an inner one before
+  the one around it.
+- An empty sum is 0, an empty product is 1, an empty `all_of` holds and an empty `any_of` doesn't.
+- A number prints as a decimal if that's exact, and otherwise as a ratio such as `1/3`.

@@ -1,4 +1,104 @@
 # piecewise
 
-A Stet package that flattens a formula in one variable into an exact table of straight pieces.
-SPEC.md describes it.
+Flattens a formula in one variable, made of minimums, maximums, absolute values, conditions, sums
+and multiples, into an exact table of straight pieces. The table shows where the formula jumps,
+stays flat or falls, finds the inputs that give a value, and can be written back as a simple formula.
+
+Add it to a project with `stet add DIR you/piecewise`, where DIR is this folder.
+
+```stet
+import you/piecewise { Fraction }
+
+fn main() {
+  formula = piecewise.parse("min(max(0.03 * x, 1), 25) - (if x >= 500 then 2 else 0)")
+  fee = piecewise.flatten(formula)
+  Console.print("{fee}")
+  Console.print("{fee.jumps()}")
+  Console.print("{fee.solve(Fraction(14))}")
+}
+```
+
+```text
+x < 100/3: 1
+100/3 <= x < 500: 0.03 * x
+500 <= x < 2500/3: 0.03 * x - 2
+x >= 2500/3: 23
+[at 500: 15 just below, 13 there, 13 just above]
+[x == 1400/3, x == 1600/3]
+```
+
+demo/main.stet is a longer example.
+
+## Formulas
+`parse(text)` reads these, or fails with a `ParseError` that has a line and a column. You can also
+build the tree yourself, as in `:min([:product([:number(Fraction(1, 3)), :x]), :number(Fraction(5))])`.
+
+| Text | Tree |
+|-|-|
+| `x`, `12`, `0.03`, `1/3` | `:x`, `:number(fraction)` |
+| `a + b - c` | `:sum([a, b, :negated(c)])` |
+| `a * b`, and `a / 3` for any number but 0 | `:product([a, b])` |
+| `min(a, b, …)`, `max(a, b, …)`, `abs(a)` | `:min([a, b])`, `:max([a, b])`, `:abs(a)` |
+| `if p then a else if q then b else c` | `:cases([Branch { condition: p, value: a }, …], c)` |
+| `a < b`, `<=`, `==`, `!=`, `>=`, `>` | `:compare(a, :less, b)`, `:at_most`, `:equal`, `:not_equal`, `:at_least`, `:greater` |
+| `p and q`, `p or q`, `not p` | `:all_of([p, q])`, `:any_of([p, q])`, `:opposite(p)` |
+
+Put an `if` in parentheses to use it in a sum, a product or a comparison. Write `0 < x and x < 1`,
+since comparisons don't chain. A formula prints as text that `parse` reads.
+
+A `Fraction` has any size. Make one with `Fraction(5)`, `Fraction(1, 3)` or `Fraction.parse("0.25")`.
+It has `add`, `sub`, `mul`, `div`, `compare` and `to_float`.
+
+## Tables
+`flatten(formula)` returns a `Table`. Its lists all run from left to right.
+
+| Call | What it returns |
+|-|-|
+| `pieces()` | Each piece's `interval`, and its `line`, which has a `slope` and an `intercept` |
+| `value_at(x)` | The value at one input |
+| `jumps()` | Each input where it isn't continuous, with the values just below, on and just above it |
+| `flat_stretches()` | The longest intervals on which the value stays the same |
+| `falling_stretches()` | The longest intervals on which a greater input gives a smaller value |
+| `never_falls()` | Whether the value never goes down, either along a piece or across a jump |
+| `solve(target)` | All the inputs that give the target, as points and intervals |
+| `to_formula()` | A simple formula for the same function: a line, caps and floors of lines, or one chain of conditions |
+| `a == b` | Whether two tables are the same function |
+
+An `Interval` has a `low` and a `high`, each of which is `:open(x)`, `:closed(x)` or `:unbounded`.
+
+## Curved products
+A product's factors can be any formulas, so `x * (if x < 100 then 0.02 else 0.01)` is fine. If the
+product is curved on a stretch of inputs where the formula uses it, `flatten` fails with `Curved`,
+which has the `product`, the `path` to it and that `stretch`. For `1 + abs(x * x)`, the path is
+`[:operand(1), :inner]`.
+
+## Size
+A sum, a maximum or a chain of rising thresholds with 10,000 parts takes under half a second to
+flatten, and one with 100,000 takes a few seconds. A chain of `else if x == …` takes quadratic time,
+about half a second for 1,000. Each level of nesting can double the number of pieces, so limit the
+time that you give to a stranger's formula. `parse` refuses text that's nested more than 1,000
+levels deep. A tree that you build yourself can be some 30,000 deep before the stack runs out, which
+is a panic.
+
+## What's proved
+These hold at every rational input. They say nothing of a call that runs out of memory or stack.
+- When `flatten` gives a table, it has the formula's value at every input, including exactly on a
+  breakpoint.
+- Formulas that describe the same function give the same table, if neither is refused (proved.stet).
+- Every input is in exactly one of the `pieces()`, and that piece's line gives the table's value.
+- An input that gives the target is in exactly one of the intervals from `solve`, and any other
+  input is in none.
+- Adding, subtracting, multiplying, dividing and comparing fractions are exact.
+- Flattening always ends.
+
+## What's only tested
+These are tried on examples, and most on hundreds of random formulas too.
+- That only a curved product is refused, and that its path leads to it.
+- The jumps, the flat and falling stretches, and `never_falls`.
+- That the pieces and the solutions are in order, and as long as they can be.
+- That `to_formula` gives the same function. If its answer is caps and floors, that's also checked
+  on every call.
+- What each of the six comparisons means, since the code and the claims share that definition.
+- Reading and printing text, and `to_float`.
+
+`Fraction(n, 0)`, and a `:min` or `:max` of an empty list, are checked at run time, and panic.

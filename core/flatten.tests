@@ -62,6 +62,11 @@ test "a curved product is refused with its path" {
   expect table_for(text) fails Curved(curved) and "{curved}" == message
 }
 
+test "of several curved products, the first and innermost is reported" {
+  expect table_for("1 + x * abs(x * x) * x + x * x") fails Curved(curved)
+    and curved.path == [:operand(1), :operand(1), :inner]
+}
+
 test "a product is accepted if it's straight wherever it's used" {
   expect table_for("if x < 0 then x * max(x, 0) else 1") == table_for("if x < 0 then 0 else 1")
   expect table_for("if x == 3 then x * x else 0") == table_for("if x == 3 then 9 else 0")
