@@ -98,7 +98,6 @@ These are tried on examples, and most on hundreds of random formulas too.
 - That the pieces and the solutions are in order, and as long as they can be.
 - That `to_formula` gives the same function. If its answer is caps and floors, that's also checked
   on every call.
-- What each of the six comparisons means, since the code and the claims share that definition.
 - Reading and printing text, and `to_float`.
 
 `Fraction(n, 0)`, and a `:min` or `:max` of an empty list, are checked at run time, and panic.

@@ -37,6 +37,18 @@ pub table Comparison | symbol: Str {
   greater            | ">"
 }
 
+// What a comparison means. The code uses `accepts`, so a slip in either one fails a proof.
+pub spec fn Comparison.relates(self, left: Rational, right: Rational) -> Bool {
+  match self {
+    :less => left.is_below(right)
+    :at_most => left.is_below(right) or left == right
+    :equal => left == right
+    :not_equal => left != right
+    :at_least => right.is_below(left) or left == right
+    :greater => right.is_below(left)
+  }
+}
+
 // Whether the comparison holds between two values that `Fraction.compare` puts in this order.
 pub fn Comparison.accepts(self, order: Int) -> Bool {
   match self {
@@ -69,7 +81,7 @@ pub spec fn Formula.meaning(self, x: Rational) -> Rational {
 
 pub spec fn Condition.is_met(self, x: Rational) -> Bool {
   match self {
-    :compare(left, comparison, right) => comparison.accepts(left.meaning(x).order(right.meaning(x)))
+    :compare(left, comparison, right) => comparison.relates(left.meaning(x), right.meaning(x))
     :all_of(parts) => every part in parts { part.is_met(x) }
     :any_of(parts) => any part in parts { part.is_met(x) }
     :opposite(inner) => not inner.is_met(x)

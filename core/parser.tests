@@ -13,6 +13,15 @@ test "operators bind as they do in school" {
   expect value("if ((x + 1) * 2 <= 4) and not (x > 1 or (x) < 1) then 1 else 0", 1) == "1"
 }
 
+// Reading and printing share the symbols, so a round trip wouldn't notice two that were swapped.
+test "each symbol is read as the comparison that it means for whole numbers" {
+  x = each(4, 5, 6)
+  (symbol, holds) =
+    each(("<", x < 5), ("<=", x <= 5), ("==", x == 5), ("!=", x != 5), (">=", x >= 5), (">", x > 5))
+
+  expect value("if x {symbol} 5 then 1 else 0", x) == if holds { "1" } else { "0" }
+}
+
 test "a formula prints as it was written" {
   text = each(
     "min(max(0.029 * x + 0.3, 1), 25)",

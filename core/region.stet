@@ -56,7 +56,7 @@ internal fn Region.of(function: Table, comparison: Comparison) -> Region {
 // The inputs at which two functions compare in this way.
 internal fn Region.comparing(left: Table, comparison: Comparison, right: Table) -> Region {
   claim every x: Rational {
-    result.has(x) == comparison.accepts(left.meaning(x).order(right.meaning(x)))
+    result.has(x) == comparison.relates(left.meaning(x), right.meaning(x))
   } by {
     rational.sign_of_difference(left.meaning(x), right.meaning(x))
   }
