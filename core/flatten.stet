@@ -5,8 +5,9 @@ import ./fraction { Fraction }
 import ./interval { Interval }
 import ./joins { absolute, join_all, product, values_at }
 import ./line { Line }
-import ./rational { Rational, sum_of, whole }
+import ./rational { Rational, whole }
 import ./region { Region }
+import ./scope { Scope }
 import ./tables { Curve, Table }
 
 // A product that can't be a straight piece. `path` leads to it from the top of the formula, and
@@ -41,12 +42,13 @@ pub fn flatten(root: Formula) -> Table fails Curved {
     if succeeds { result.meaning(x) == root.meaning(x) }
   }
 
-  table_of(root, Region.everywhere())
+  table_of(root, :everywhere)
 }
 
 // `used` is the inputs at which the branches above this part lead to it. A curve anywhere else
 // does no harm, and the table may have any value there.
-fn table_of(node: Formula, used: Region) -> Table fails Curved {
+fn table_of(node: Formula, used: Scope) -> Table fails Curved {
+  decreases (node.weight(), 0)
   claim terminates
   claim every x: Rational {
     if succeeds and used.has(x) { result.meaning(x) == node.meaning(x) }
@@ -68,7 +70,8 @@ fn table_of(node: Formula, used: Region) -> Table fails Curved {
   }
 }
 
-fn table_under(step: Step, node: Formula, used: Region) -> Table fails Curved {
+fn table_under(step: Step, node: Formula, used: Scope) -> Table fails Curved {
+  decreases (node.weight(), 1)
   claim every x: Rational {
     if succeeds and used.has(x) { result.meaning(x) == node.meaning(x) }
   }
@@ -76,7 +79,8 @@ fn table_under(step: Step, node: Formula, used: Region) -> Table fails Curved {
   table_of(node, used) catch curved { fail curved.under(step) }
 }
 
-fn tables_of(operands: [Formula], used: Region) -> List<Table> fails Curved {
+fn tables_of(operands: [Formula], used: Scope) -> List<Table> fails Curved {
+  decreases (operands.sum(operand => operand.weight()), 2)
   claim if succeeds { result.size == operands.size }
   claim every x: Rational {
     if succeeds and used.has(x) {
@@ -90,17 +94,12 @@ fn tables_of(operands: [Formula], used: Region) -> List<Table> fails Curved {
   functions
 }
 
-// The position of the branch that x takes.
-spec fn first_met(branches: [Branch], x: Rational) -> Int? {
-  branches.map(branch => branch.condition.is_met(x)).find(true)
-}
-
-// Adds up the branches, each of which is made 0 wherever it isn't taken.
-fn table_of_cases(branches: [Branch], otherwise: Formula, used: Region) -> Table fails Curved {
+fn table_of_cases(branches: [Branch], otherwise: Formula, used: Scope) -> Table fails Curved {
+  decreases (branches.sum(branch => branch.weight()) + otherwise.weight(), 2)
   claim every x: Rational {
     if succeeds and used.has(x) {
       result.meaning(x)
-        == if first_met(branches, x) is some(at) {
+        == if branches.map(branch => branch.condition.is_met(x)).find(true) is some(at) {
           branches[at].value.meaning(x)
         } else {
           otherwise.meaning(x)
@@ -108,30 +107,68 @@ fn table_of_cases(branches: [Branch], otherwise: Formula, used: Region) -> Table
     }
   }
 
-  var terms = List<Table>(), remaining = used
-  for at, branch in branches {
-    invariant every x: Rational {
-      if used.has(x) {
-        if first_met(branches, x) is some(first) and first < at {
-          not remaining.has(x) and sum_of(values_at(terms, x)) == branches[first].value.meaning(x)
-        } else {
-          remaining.has(x) and sum_of(values_at(terms, x)) == whole(0)
-        }
-      }
-    }
+  if branches.is_empty() { return table_under(:otherwise, otherwise, used) }
+  chain = chain_of(branches, 0, branches.size, used)
+  chain.or_else(table_under(:otherwise, otherwise, used.narrowed(chain.unmet)))
+}
 
-    holds = region_under(:condition(at), branch.condition, remaining)
-    taken = remaining.intersection(holds)
-    terms.push(taken.restrict(table_under(:value(at), branch.value, taken)))
-    remaining = remaining.intersection(holds.complement())
+// Some branches in a row. `unmet` is where none of their conditions holds. `value` is 0 there, and
+// elsewhere it's the value of the first branch whose condition does.
+data Chain { value: Table, unmet: Region }
+
+fn Chain.or_else(self, rest: Table) -> Table {
+  claim every x: Rational {
+    result.meaning(x)
+      == @value.meaning(x).plus(if @unmet.has(x) { rest.meaning(x) } else { whole(0) })
   }
 
-  terms.push(remaining.restrict(table_under(:otherwise, otherwise, remaining)))
-  join_all(:sum, terms)
+  @value.add(@unmet.restrict(rest))
+}
+
+// None of the conditions in `from..to` holds at x.
+spec fn skips(branches: [Branch], from: Int, to: Int, x: Rational) -> Bool {
+  every at, branch in branches {
+    if from <= at < to { not branch.condition.is_met(x) }
+  }
+}
+
+// Flattens the branches in `from..to`. Halving keeps a long chain from taking quadratic time.
+fn chain_of(branches: [Branch], from: Size, to: Size, used: Scope) -> Chain fails Curved {
+  require from < to <= branches.size
+  decreases (branches.sum(branch => branch.weight()), 2, to - from)
+  claim every x: Rational {
+    if succeeds and used.has(x) {
+      result.unmet.has(x) == skips(branches, from, to, x)
+        and (if result.unmet.has(x) { result.value.meaning(x) == whole(0) })
+    }
+  }
+
+  claim every x: Rational {
+    every at in from..to {
+      if succeeds
+          and used.has(x)
+          and skips(branches, from, at, x)
+          and branches[at].condition.is_met(x) {
+        result.value.meaning(x) == branches[at].value.meaning(x)
+      }
+    }
+  }
+
+  if to - from == 1 {
+    holds = region_under(:condition(from), branches[from].condition, used)
+    value = table_under(:value(from), branches[from].value, used.narrowed(holds))
+    return Chain { value: holds.restrict(value), unmet: holds.complement() }
+  }
+
+  middle = (from + to) / 2
+  first = chain_of(branches, from, middle, used)
+  second = chain_of(branches, middle, to, used.narrowed(first.unmet))
+  Chain { value: first.or_else(second.value), unmet: first.unmet.intersection(second.unmet) }
 }
 
 // The inputs at which a condition holds. As with a table, that's only sure within `used`.
-fn region_of(condition: Condition, used: Region) -> Region fails Curved {
+fn region_of(condition: Condition, used: Scope) -> Region fails Curved {
+  decreases (condition.weight(), 0)
   claim every x: Rational {
     if succeeds and used.has(x) { result.has(x) == condition.is_met(x) }
   }
@@ -145,7 +182,8 @@ fn region_of(condition: Condition, used: Region) -> Region fails Curved {
   }
 }
 
-fn region_under(step: Step, condition: Condition, used: Region) -> Region fails Curved {
+fn region_under(step: Step, condition: Condition, used: Scope) -> Region fails Curved {
+  decreases (condition.weight(), 1)
   claim every x: Rational {
     if succeeds and used.has(x) { result.has(x) == condition.is_met(x) }
   }
@@ -153,7 +191,8 @@ fn region_under(step: Step, condition: Condition, used: Region) -> Region fails 
   region_of(condition, used) catch curved { fail curved.under(step) }
 }
 
-fn regions_of(parts: [Condition], used: Region) -> List<Region> fails Curved {
+fn regions_of(parts: [Condition], used: Scope) -> List<Region> fails Curved {
+  decreases (parts.sum(part => part.weight()), 2)
   claim if succeeds { result.size == parts.size }
   claim every x: Rational {
     if succeeds and used.has(x) {

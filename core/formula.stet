@@ -88,6 +88,35 @@ pub spec fn Condition.is_met(self, x: Rational) -> Bool {
   }
 }
 
+// How many nodes the tree has, which is what shows that a walk through it ends.
+internal spec fn Formula.weight(self) -> Int {
+  claim result > 0
+
+  1 + match self {
+    :x | :number(_) => 0
+    :negated(inner) | :abs(inner) => inner.weight()
+    :sum(parts) | :product(parts) => parts.sum(part => part.weight())
+    :min(parts) | :max(parts) => parts.sum(part => part.weight())
+    :cases(branches, otherwise) => branches.sum(branch => branch.weight()) + otherwise.weight()
+  }
+}
+
+internal spec fn Branch.weight(self) -> Int {
+  claim result > 0
+
+  @condition.weight() + @value.weight()
+}
+
+internal spec fn Condition.weight(self) -> Int {
+  claim result > 0
+
+  1 + match self {
+    :compare(left, _, right) => left.weight() + right.weight()
+    :all_of(parts) | :any_of(parts) => parts.sum(part => part.weight())
+    :opposite(inner) => inner.weight()
+  }
+}
+
 // Works the formula out at one input, with no table. It may be curved.
 pub fn Formula.value_at(self, x: Fraction) -> Fraction {
   claim result.exact() == @meaning(x.exact())

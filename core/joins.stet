@@ -4,6 +4,7 @@ import ./formula { Comparison }
 import ./fraction { Fraction }
 import ./rational { Rational, greatest_of, least_of, product_of, sum_of, whole }
 import ./region { Region }
+import ./scope { Scope }
 import ./tables { Curve, Table }
 
 internal type Join = sum | min | max
@@ -98,7 +99,7 @@ internal fn join_all(how: Join, functions: [Table]) -> Table {
 }
 
 // Returns a table that's the product within `used`, and fails if the product is curved there.
-internal fn product(factors: [Table], used: Region) -> Table fails Curve {
+internal fn product(factors: [Table], used: Scope) -> Table fails Curve {
   claim every x: Rational {
     if succeeds and used.has(x) { result.meaning(x) == product_of(values_at(factors, x)) }
   } by {
@@ -109,7 +110,7 @@ internal fn product(factors: [Table], used: Region) -> Table fails Curve {
   multiply_all(one, factors) catch _ {
     // Two factors slope together. That's harmless outside `used`, or where a third is zero, so we
     // try again from a start that's zero in those places.
-    var needed = used
+    var needed = used.part_of(Region.everywhere())
     for factor in factors {
       invariant every x: Rational {
         if used.has(x) { needed.has(x) or values_at(factors, x).has(whole(0)) }

@@ -22,3 +22,18 @@ test "each fold of a zigzag doubles its pieces" {
   zigzag = piecewise.flatten(piecewise.parse("abs(2 * ".repeat(10) + "x" + " - 1)".repeat(10)))
   expect zigzag.pieces().size == 1024 and zigzag.falling_stretches().size == 512
 }
+
+test "a chain of 10,000 bands with gaps between them is flattened" {
+  set_time_limit(120s)
+  bands = List.filled_by(10_000, i => "if x >= {i} and x <= {i}.99 then {i + 2} * x else ")
+  function = piecewise.flatten(piecewise.parse(bands.join("") + "1"))
+  expect function.pieces().size == 20_001
+  expect function.value_at(Fraction(9000)) == Fraction(9000 * 9002)
+  expect function.value_at(Fraction(9_000_995, 1000)) == Fraction(1)
+}
+
+test "a chain of 10,000 single inputs is written back as it was" {
+  set_time_limit(120s)
+  lookup = List.filled_by(10_000, i => "if x == {i} then {i + 2} else ").join("") + "0"
+  expect "{piecewise.flatten(piecewise.parse(lookup)).to_formula()}" == lookup
+}
