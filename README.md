@@ -86,8 +86,9 @@ These hold at every rational input. They say nothing of a call that runs out of 
   breakpoint.
 - Formulas that describe the same function give the same table, if neither is refused (proved.stet).
 - Every input is in exactly one of the `pieces()`, and that piece's line gives the table's value.
+  They run from left to right, none is empty, and no one line would do for two neighbors.
 - An input that gives the target is in exactly one of the intervals from `solve`, and any other
-  input is in none.
+  input is in none. They run from left to right, none is empty, and no two could be joined.
 - Adding, subtracting, multiplying, dividing and comparing fractions are exact.
 - Flattening always ends.
 
@@ -95,7 +96,6 @@ These hold at every rational input. They say nothing of a call that runs out of 
 These are tried on examples, and most on hundreds of random formulas too.
 - That only a curved product is refused, and that its path leads to it.
 - The jumps, the flat and falling stretches, and `never_falls`.
-- That the pieces and the solutions are in order, and as long as they can be.
 - That `to_formula` gives the same function. If its answer is caps and floors, that's also checked
   on every call.
 - Reading and printing text, and `to_float`.

@@ -1,7 +1,7 @@
 // Unbroken ranges of inputs.
 
 import ./fraction { Fraction }
-import ./rational { Rational }
+import ./rational { Rational, above, below, between, whole }
 
 // One end of an interval. A closed end belongs to the interval, and an open one doesn't.
 pub type Bound = unbounded | open(Fraction) | closed(Fraction)
@@ -31,12 +31,90 @@ internal spec fn Bound.allows_above(self, x: Rational) -> Bool {
   }
 }
 
-spec fn Bound.allows_below(self, x: Rational) -> Bool {
+internal spec fn Bound.allows_below(self, x: Rational) -> Bool {
   match self {
     :unbounded => true
     :open(high) => x.is_below(high.exact())
     :closed(high) => not high.exact().is_below(x)
   }
+}
+
+// The input that the bound is at.
+internal spec fn Bound.place(self) -> Rational? {
+  match self {
+    :unbounded => none
+    :open(x) | :closed(x) => x.exact()
+  }
+}
+
+// The interval holds more than one input.
+pub spec fn Interval.is_stretch(self) -> Bool {
+  if @low.place() is some(low) and @high.place() is some(high) { low.is_below(high) } else { true }
+}
+
+// The interval holds at least one input.
+pub spec fn Interval.is_inhabited(self) -> Bool {
+  @is_stretch() or (@low is :closed(_) and @high == @low)
+}
+
+// All of this interval is to the left of all of the other.
+pub spec fn Interval.precedes(self, other: Interval) -> Bool {
+  end = @high.place() else return false
+  start = other.low.place() else return false
+  end.is_below(start) or (end == start and (@high is :open(_) or other.low is :open(_)))
+}
+
+// It precedes the other, and some input lies between them, so the two couldn't be joined.
+pub spec fn Interval.stops_short_of(self, other: Interval) -> Bool {
+  end = @high.place() else return false
+  start = other.low.place() else return false
+  end.is_below(start) or (end == start and @high is :open(_) and other.low is :open(_))
+}
+
+// The intervals run from left to right, none is empty, and no two could be joined.
+pub spec fn are_separate(intervals: [Interval]) -> Bool {
+  every j, later in intervals {
+    later.is_inhabited() and every i in 0..j { intervals[i].stops_short_of(later) }
+  }
+}
+
+// x is in the interval, and isn't one of its ends.
+internal spec fn Interval.surrounds(self, x: Rational) -> Bool {
+  (if @low.place() is some(low) { low.is_below(x) } else { true })
+    and (if @high.place() is some(high) { x.is_below(high) } else { true })
+}
+
+// Some input inside a stretch, and others on each side of one, for a proof that needs them.
+internal spec fn Interval.sample(self) -> Rational {
+  opaque
+
+  require @is_stretch()
+  claim @surrounds(result)
+
+  match (@low.place(), @high.place()) {
+    (some(low), some(high)) => between(low, high)
+    (some(low), none) => above(low)
+    (none, some(high)) => below(high)
+    (none, none) => whole(0)
+  }
+}
+
+internal spec fn Interval.sample_above(self, x: Rational) -> Rational {
+  opaque
+
+  require @surrounds(x)
+  claim @surrounds(result) and x.is_below(result)
+
+  if @high.place() is some(high) { between(x, high) } else { above(x) }
+}
+
+internal spec fn Interval.member(self) -> Rational {
+  opaque
+
+  require @is_inhabited()
+  claim @covers(result)
+
+  if @is_stretch() { @sample() } else { @low.place() else whole(0) }
 }
 
 pub fn Interval.point(x: Fraction) -> Interval { Interval { low: :closed(x), high: :closed(x) } }

@@ -5,10 +5,10 @@
 
 import ./formula { Comparison }
 import ./fraction { Fraction }
-import ./interval { Interval, covering }
+import ./interval { Interval, are_separate, covering }
 import ./line { Line }
 import ./rational { Rational, whole }
-import ./tables { Breakpoint, Table, pieces_at, value_of }
+import ./tables { Breakpoint, Piece, Table, pieces_at, value_of }
 
 internal type Region { indicator: Table }
   claim @indicator.is_stepped()
@@ -159,11 +159,21 @@ internal fn Region.intervals(self) -> List<Interval> {
     covering(result, x) == if @has(x) { 1 } else { 0 }
   }
 
+  claim are_separate(result)
+
   var intervals = List<Interval>()
   pieces = @indicator.pieces()
   for at, piece in pieces {
     invariant every x: Rational {
       covering(intervals, x) == if @has(x) { pieces_at(pieces[..at], x) } else { 0 }
+    }
+
+    invariant are_separate(intervals)
+    invariant every each in intervals {
+      every later in at..pieces.size {
+        pieces[later].line.intercept.exact() == whole(0)
+          or each.stops_short_of(pieces[later].interval)
+      }
     }
 
     is_inside = not piece.line.intercept.is_zero()
@@ -178,8 +188,36 @@ internal fn Region.intervals(self) -> List<Interval> {
         == covering(intervals, x) + if piece.interval.covers(x) { 1 } else { 0 }
     }
 
+    prove every later in at + 1..pieces.size {
+      if is_inside and pieces[later].line.intercept.exact() != whole(0) {
+        piece.interval.stops_short_of(pieces[later].interval)
+      }
+    } by {
+      @parts_are_apart(piece, pieces[at + 1], pieces[later])
+    }
+
     if is_inside { intervals.push(piece.interval) }
   }
 
   intervals
+}
+
+// The piece after one that's inside the region is outside it, and so parts it from any later one.
+proof fn Region.parts_are_apart(self, piece: Piece, next: Piece, later: Piece) {
+  require every each in [piece, next, later] {
+    @indicator.follows(each.line, each.interval)
+      and each.line.is_level()
+      and each.interval.is_inhabited()
+  }
+
+  require piece.line.intercept.exact() != whole(0), later.line.intercept.exact() != whole(0)
+  require not @indicator.is_straight_across(piece.interval, next.interval)
+  require piece.interval.precedes(next.interval),
+    next == later or next.interval.precedes(later.interval)
+  claim piece.interval.stops_short_of(later.interval)
+
+  prove piece.interval.covers(piece.interval.member())
+    and later.interval.covers(later.interval.member())
+  prove piece.line == later.line
+  prove next != later
 }

@@ -9,5 +9,7 @@ pub fn Table.solve(self, target: Fraction) -> List<Interval> {
     covering(result, x) == if @meaning(x) == target.exact() { 1 } else { 0 }
   }
 
+  claim are_separate(result)
+
   Region.comparing(self, :equal, Table.constant(target)).intervals()
 }
