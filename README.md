@@ -89,13 +89,15 @@ These hold at every rational input. They say nothing of a call that runs out of 
   They run from left to right, none is empty, and no one line would do for two neighbors.
 - An input that gives the target is in exactly one of the intervals from `solve`, and any other
   input is in none. They run from left to right, none is empty, and no two could be joined.
+- `jumps()` lists just the inputs where the table isn't continuous, in order, each with the values
+  just below, on and just above it.
 - Adding, subtracting, multiplying, dividing and comparing fractions are exact.
 - Flattening always ends.
 
 ## What's only tested
 These are tried on examples, and most on hundreds of random formulas too.
 - That only a curved product is refused, and that its path leads to it.
-- The jumps, the flat and falling stretches, and `never_falls`.
+- The flat and falling stretches, and `never_falls`.
 - That `to_formula` gives the same function. If its answer is caps and floors, that's also checked
   on every call.
 - Reading and printing text, and `to_float`.

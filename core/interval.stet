@@ -108,6 +108,15 @@ internal spec fn Interval.sample_above(self, x: Rational) -> Rational {
   if @high.place() is some(high) { between(x, high) } else { above(x) }
 }
 
+internal spec fn Interval.sample_below(self, x: Rational) -> Rational {
+  opaque
+
+  require @surrounds(x)
+  claim @surrounds(result) and result.is_below(x)
+
+  if @low.place() is some(low) { between(low, x) } else { below(x) }
+}
+
 internal spec fn Interval.member(self) -> Rational {
   opaque
 

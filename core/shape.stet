@@ -17,17 +17,81 @@ Jump is Shown {
   }
 }
 
-// Returns the jumps from left to right.
-pub fn Table.jumps(self) -> List<Jump> {
-  @passages().filter(each => each.from_left != each.value or each.value != each.from_right)
+// The function is on the line at each input that's strictly between the two.
+pub spec fn Table.runs_along(self, near: Line, x: Rational, far: Rational) -> Bool {
+  every y: Rational {
+    if x.min(far).is_below(y) and y.is_below(x.max(far)) { @meaning(y) == near.meaning(y) }
+  }
 }
 
-// How the function passes through each of its breakpoints, whether or not it jumps there.
-fn Table.passages(self) -> List<Jump> {
-  List.filled_by(@breakpoints.size, at => {
-    Breakpoint { x, value, after } = @breakpoints[at]
-    Jump { x, from_left: @line_after(at).value_at(x), value, from_right: after.value_at(x) }
-  })
+// Beside x, the function runs along a line that reaches `limit` at x. `side` is -1 for the inputs
+// just below x, and 1 for those just above.
+pub spec fn Table.nears(self, x: Rational, side: Int, limit: Rational) -> Bool {
+  opaque
+  any near: Line {
+    any far: Rational {
+      far.order(x) == side and @runs_along(near, x, far) and near.meaning(x) == limit
+    }
+  }
+}
+
+pub spec fn Table.is_continuous_at(self, x: Rational) -> Bool {
+  @nears(x, -1, @meaning(x)) and @nears(x, 1, @meaning(x))
+}
+
+// The three values are the function's own.
+pub spec fn Table.passes_as(self, passage: Jump) -> Bool {
+  x = passage.x.exact()
+  @nears(x, -1, passage.from_left.exact())
+    and @meaning(x) == passage.value.exact()
+    and @nears(x, 1, passage.from_right.exact())
+}
+
+// Returns the jumps from left to right.
+pub fn Table.jumps(self) -> List<Jump> {
+  // No jump is missed or made up.
+  claim every x: Rational {
+    (any jump in result { jump.x.exact() == x }) == not @is_continuous_at(x)
+  } by {
+    @continuity(x)
+  }
+
+  claim every jump in result { @passes_as(jump) }
+  claim every j, later in result {
+    every i in 0..j { result[i].x.exact().is_below(later.x.exact()) }
+  }
+
+  var jumps = List<Jump>()
+  for at in 0..@breakpoints.size {
+    invariant every jump in jumps { @passes_as(jump) and not @is_continuous_at(jump.x.exact()) }
+    invariant every jump in jumps { @is_before(at, jump.x.exact()) }
+    invariant every j, later in jumps {
+      every i in 0..j { jumps[i].x.exact().is_below(later.x.exact()) }
+    }
+
+    invariant every point in @breakpoints[..at] {
+      @is_continuous_at(point.x.exact()) or any jump in jumps { jump.x == point.x }
+    }
+
+    passage = @passage(at)
+    proof {
+      @limits_at(at, passage.x.exact())
+      @limit_is_unique(passage.x.exact(), -1, passage.from_left.exact(), passage.value.exact())
+      @limit_is_unique(passage.x.exact(), 1, passage.from_right.exact(), passage.value.exact())
+    }
+
+    if passage.from_left != passage.value or passage.value != passage.from_right {
+      jumps.push(passage)
+    }
+  }
+
+  jumps
+}
+
+// How the function passes through a breakpoint, whether or not it jumps there.
+fn Table.passage(self, at: Size) -> Jump {
+  Breakpoint { x, value, after } = @breakpoints[at]
+  Jump { x, from_left: @line_after(at).value_at(x), value, from_right: after.value_at(x) }
 }
 
 // Returns the longest stretches on which the value stays the same, from left to right. A stretch
@@ -67,8 +131,9 @@ fn Table.stretches(self, trend: Trend) -> List<Interval> {
 
   // Where the stretch that we're in began, if we're in one.
   var start: Bound? = if trend.fits(@first) { :unbounded } else { none }
-  for at, passage in @passages() {
-    fits_after = trend.fits(@breakpoints[at].after)
+  for at, point in @breakpoints {
+    passage = @passage(at)
+    fits_after = trend.fits(point.after)
     joins_left = start is not none and trend.survives(passage.from_left, passage.value)
     joins_right = fits_after and trend.survives(passage.value, passage.from_right)
     if joins_left and joins_right { continue }

@@ -1,6 +1,6 @@
 // A function of x that's straight between its breakpoints, and the sums and products of two.
 
-part pieces, shape, solve, table_lemmas, uniqueness, write_back
+part pieces, shape, shape_lemmas, solve, table_lemmas, uniqueness, write_back
 
 import ./flatten { flatten }
 import ./formula { Branch, Condition, Formula, Operands }
