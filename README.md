@@ -91,13 +91,15 @@ These hold at every rational input. They say nothing of a call that runs out of 
   input is in none. They run from left to right, none is empty, and no two could be joined.
 - `jumps()` lists just the inputs where the table isn't continuous, in order, each with the values
   just below, on and just above it.
+- Each flat or falling stretch holds more than one input, and is flat or falls throughout. They're
+  in order, and none is missed, cut short or cut in two.
 - Adding, subtracting, multiplying, dividing and comparing fractions are exact.
 - Flattening always ends.
 
 ## What's only tested
 These are tried on examples, and most on hundreds of random formulas too.
 - That only a curved product is refused, and that its path leads to it.
-- The flat and falling stretches, and `never_falls`.
+- `never_falls`.
 - That `to_formula` gives the same function. If its answer is caps and floors, that's also checked
   on every call.
 - Reading and printing text, and `to_float`.

@@ -71,6 +71,13 @@ pub spec fn Interval.stops_short_of(self, other: Interval) -> Bool {
   end.is_below(start) or (end == start and @high is :open(_) and other.low is :open(_))
 }
 
+// The intervals run from left to right, and no two overlap.
+pub spec fn are_disjoint(intervals: [Interval]) -> Bool {
+  every j, later in intervals {
+    every i in 0..j { intervals[i].precedes(later) }
+  }
+}
+
 // The intervals run from left to right, none is empty, and no two could be joined.
 pub spec fn are_separate(intervals: [Interval]) -> Bool {
   every j, later in intervals {

@@ -47,6 +47,69 @@ proof fn Line.difference_at(self, other: Line, x: Rational) {
   rational.zero_and_one(@meaning(x))
 }
 
+// From one input to another, a line's value moves by its slope times the distance.
+internal proof fn Line.rise(self, a: Rational, b: Rational) {
+  claim @meaning(b) == @meaning(a).plus(b.minus(a).times(@slope.exact()))
+
+  slope = @slope.exact()
+  rational.difference_adds_back(b, a)
+  times_distributes(a, b.minus(a), slope)
+  commutes(slope, a)
+  commutes(slope, b)
+  rational.sums_regroup(a.times(slope), b.minus(a).times(slope), @intercept.exact(), whole(0))
+}
+
+internal proof fn Line.moves_with_slope(self, a: Rational, b: Rational) {
+  claim @meaning(b).order(@meaning(a)) == b.order(a) * @slope.exact().sign()
+
+  @rise(a, b)
+  rational.order_of_sum(@meaning(a), b.minus(a).times(@slope.exact()))
+  rational.sign_of_product(b.minus(a), @slope.exact())
+  rational.sign_of_difference(b, a)
+}
+
+// Where a sloping line has this value.
+spec fn Line.input_for(self, value: Rational) -> Rational {
+  opaque
+
+  require not @is_level()
+  claim @meaning(result) == value
+
+  rest = value.minus(@intercept.exact())
+  x = rest.over(@slope.exact())
+  proof {
+    rational.difference_adds_back(value, @intercept.exact())
+    commutes(x, @slope.exact())
+    commutes(rest, @intercept.exact())
+  }
+
+  x
+}
+
+// An input between x and `far` that's so near x that the line is still on the same side of `level`.
+internal spec fn Line.near(self, x: Rational, far: Rational, level: Rational) -> Rational {
+  opaque
+
+  require x != far
+  claim x.min(far).is_below(result) and result.is_below(x.max(far))
+  claim @meaning(x) == level or @meaning(result).order(level) == @meaning(x).order(level)
+
+  crossing = if @is_level() { far } else { @input_for(level) }
+  end = if crossing.order(x) == far.order(x) and far.order(crossing) == far.order(x) {
+    crossing
+  } else {
+    far
+  }
+
+  found = rational.between(x.min(end), x.max(end))
+  proof {
+    @moves_with_slope(crossing, x)
+    @moves_with_slope(crossing, found)
+  }
+
+  found
+}
+
 pub fn Line.flat(take value: Fraction) -> Line {
   claim result.is_level() and result.intercept == old value
   claim every x: Rational { result.meaning(x) == (old value).exact() }

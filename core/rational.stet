@@ -60,6 +60,19 @@ pub spec fn Rational.times(self, other: Rational) -> Rational {
   ratio(@top * other.top, @bottom * other.bottom)
 }
 
+pub spec fn Rational.over(self, divisor: Rational) -> Rational {
+  opaque
+
+  require divisor != whole(0)
+  claim result.times(divisor) == self
+
+  proof zero_and_one(divisor)
+
+  reciprocal = ratio(divisor.bottom * divisor.sign(), magnitude(divisor.top))
+  proof reciprocal_undoes(self, reciprocal, divisor)
+  @times(reciprocal)
+}
+
 pub spec fn Rational.is_below(self, other: Rational) -> Bool {
   opaque
   @top * other.bottom < other.top * @bottom

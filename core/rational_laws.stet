@@ -160,6 +160,16 @@ pub proof fn sign_of_product(a: Rational, b: Rational) {
 
 pub proof fn sign_of_difference(a: Rational, b: Rational) { claim a.minus(b).sign() == a.order(b) }
 
+pub proof fn order_of_sum(a: Rational, b: Rational) {
+  claim a.plus(b).order(a) == b.sign()
+
+  sign_of_difference(a.plus(b), a)
+  commutes(a, b)
+  plus_associates(b, a, a.negated())
+  zero_and_one(a)
+  zero_and_one(b)
+}
+
 pub proof fn negation_distributes(a: Rational, b: Rational) {
   claim a.negated().plus(b.negated()) == a.plus(b).negated()
   claim a.negated().times(b) == a.times(b).negated()

@@ -96,19 +96,67 @@ fn Table.passage(self, at: Size) -> Jump {
 
 // Returns the longest stretches on which the value stays the same, from left to right. A stretch
 // holds more than one input.
-pub fn Table.flat_stretches(self) -> List<Interval> { @stretches(:flat) }
+pub fn Table.flat_stretches(self) -> List<Interval> {
+  claim @are_stretches(:flat, result)
+
+  @stretches(:flat)
+}
 
 // Returns the longest stretches on which a greater input always gives a smaller value, from left to
 // right. One runs on through a bend or a downward jump. A drop between pieces that don't fall isn't
 // a stretch, so to ask whether the value ever goes down, use `never_falls`.
-pub fn Table.falling_stretches(self) -> List<Interval> { @stretches(:falling) }
+pub fn Table.falling_stretches(self) -> List<Interval> {
+  claim @are_stretches(:falling, result)
+
+  @stretches(:falling)
+}
 
 // Whether a greater input never gives a smaller value, either along a piece or across a jump.
 pub fn Table.never_falls(self) -> Bool {
   @falling_stretches().is_empty() and not @jumps().any(jump => jump.drops())
 }
 
-type Trend = flat | falling
+internal type Trend = flat | falling
+
+// How the value at one input compares with the value at any greater one, if the trend holds.
+internal spec fn Trend.relates(self, earlier: Rational, later: Rational) -> Bool {
+  match self {
+    :flat => later == earlier
+    :falling => later.is_below(earlier)
+  }
+}
+
+// The trend holds between any two inputs in the interval.
+internal spec fn Table.keeps_on(self, trend: Trend, covered: Interval) -> Bool {
+  opaque
+  every a: Rational, b: Rational {
+    if covered.covers(a) and covered.covers(b) and a.is_below(b) {
+      trend.relates(@meaning(a), @meaning(b))
+    }
+  }
+}
+
+// The trend holds all the way from one input to a greater one, including both.
+internal spec fn Table.keeps_between(self, trend: Trend, from: Rational, to: Rational) -> Bool {
+  opaque
+  from.is_below(to) and every a: Rational, b: Rational {
+    if not a.is_below(from) and a.is_below(b) and not to.is_below(b) {
+      trend.relates(@meaning(a), @meaning(b))
+    }
+  }
+}
+
+// The stretches are in order, and the trend holds on each. Wherever it holds from one input to
+// another, a single stretch has both, so none is missed, cut short or cut in two.
+internal spec fn Table.are_stretches(self, trend: Trend, stretches: [Interval]) -> Bool {
+  are_disjoint(stretches)
+    and (every stretch in stretches { stretch.is_stretch() and @keeps_on(trend, stretch) })
+    and every from: Rational, to: Rational {
+      if @keeps_between(trend, from, to) {
+        any stretch in stretches { stretch.covers(from) and stretch.covers(to) }
+      }
+    }
+}
 
 fn Trend.fits(self, piece_line: Line) -> Bool {
   match self {
@@ -127,15 +175,41 @@ fn Trend.survives(self, from: Fraction, to: Fraction) -> Bool {
 }
 
 fn Table.stretches(self, trend: Trend) -> List<Interval> {
+  claim @are_stretches(trend, result)
+
   var stretches = List<Interval>()
 
   // Where the stretch that we're in began, if we're in one.
   var start: Bound? = if trend.fits(@first) { :unbounded } else { none }
+  proof @gap_keeps(trend, 0)
   for at, point in @breakpoints {
+    invariant (start is not none) == trend.fits(@gap_line(at))
+    invariant are_disjoint(stretches)
+    invariant every stretch in stretches { @is_finished(trend, stretch) }
+    invariant every stretch in stretches {
+      stretch.precedes(Interval { low: start else @gap(at).low, high: :unbounded })
+    }
+
+    invariant if start is some(low) { @is_under_way(trend, low, at) }
+    invariant every from: Rational, to: Rational {
+      if @keeps_between(trend, from, to) and @is_before(at, from) {
+        (any stretch in stretches { stretch.covers(from) })
+          or (start is some(low) and low.allows_above(from))
+      }
+    }
+
     passage = @passage(at)
     fits_after = trend.fits(point.after)
     joins_left = start is not none and trend.survives(passage.from_left, passage.value)
     joins_right = fits_after and trend.survives(passage.value, passage.from_right)
+    prove joins_left == @joins_left(trend, at) and joins_right == @joins_right(trend, at)
+    proof {
+      @passes_through(trend, at)
+      @gap_keeps(trend, at + 1)
+      if start is some(low) { @reaches(trend, low, at) }
+      if fits_after { @sets_out(trend, at) }
+    }
+
     if joins_left and joins_right { continue }
 
     if start is some(low) {

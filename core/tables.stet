@@ -5,7 +5,7 @@ part pieces, shape, shape_lemmas, solve, table_lemmas, uniqueness, write_back
 import ./flatten { flatten }
 import ./formula { Branch, Condition, Formula, Operands }
 import ./fraction { Fraction }
-import ./interval { Bound, Interval, are_separate, covering }
+import ./interval { Bound, Interval, are_disjoint, are_separate, covering }
 import ./line { Line }
 import ./rational { Rational, whole }
 import ./region { Region }
