@@ -93,13 +93,13 @@ These hold at every rational input. They say nothing of a call that runs out of 
   just below, on and just above it.
 - Each flat or falling stretch holds more than one input, and is flat or falls throughout. They're
   in order, and none is missed, cut short or cut in two.
+- `never_falls()` is true just if no greater input gives a smaller value.
 - Adding, subtracting, multiplying, dividing and comparing fractions are exact.
 - Flattening always ends.
 
 ## What's only tested
 These are tried on examples, and most on hundreds of random formulas too.
 - That only a curved product is refused, and that its path leads to it.
-- `never_falls`.
 - That `to_formula` gives the same function. If its answer is caps and floors, that's also checked
   on every call.
 - Reading and printing text, and `to_float`.

@@ -8,6 +8,9 @@ pub data Jump { x: Fraction, from_left: Fraction, value: Fraction, from_right: F
 
 // Whether the function goes down on the way into `x` or on the way out. It may go up as well.
 pub fn Jump.drops(self) -> Bool {
+  claim result
+    == (@value.exact().is_below(@from_left.exact()) or @from_right.exact().is_below(@value.exact()))
+
   @value.compare(@from_left) < 0 or @from_right.compare(@value) < 0
 }
 
@@ -113,16 +116,23 @@ pub fn Table.falling_stretches(self) -> List<Interval> {
 
 // Whether a greater input never gives a smaller value, either along a piece or across a jump.
 pub fn Table.never_falls(self) -> Bool {
-  @falling_stretches().is_empty() and not @jumps().any(jump => jump.drops())
+  claim result == every a: Rational, b: Rational {
+    if a.is_below(b) { not @meaning(b).is_below(@meaning(a)) }
+  }
+
+  stretches = @stretches(:not_falling)
+  proof @keeps_everywhere(:not_falling, stretches)
+  stretches.has(Interval { low: :unbounded, high: :unbounded })
 }
 
-internal type Trend = flat | falling
+internal type Trend = flat | falling | not_falling
 
 // How the value at one input compares with the value at any greater one, if the trend holds.
 internal spec fn Trend.relates(self, earlier: Rational, later: Rational) -> Bool {
   match self {
     :flat => later == earlier
     :falling => later.is_below(earlier)
+    :not_falling => not later.is_below(earlier)
   }
 }
 
@@ -162,6 +172,7 @@ fn Trend.fits(self, piece_line: Line) -> Bool {
   match self {
     :flat => piece_line.is_flat()
     :falling => piece_line.slope.is_negative()
+    :not_falling => not piece_line.slope.is_negative()
   }
 }
 
@@ -171,6 +182,7 @@ fn Trend.survives(self, from: Fraction, to: Fraction) -> Bool {
   match self {
     :flat => to == from
     :falling => to.compare(from) <= 0
+    :not_falling => to.compare(from) >= 0
   }
 }
 

@@ -45,6 +45,18 @@ test "a drop at a single input counts as falling" {
   expect not table_for("if x == 0 then 1 else x").never_falls()
 }
 
+test "a jump drops if the value goes down on the way in or on the way out" {
+  (text, drops) = each(
+    ("if x < 0 then 0 else 1", false),
+    ("if x <= 0 then 0 else 1", false),
+    ("if x < 0 then 1 else 0", true),
+    ("if x <= 0 then 1 else 0", true),
+    ("if x < 0 then 0 else if x == 0 then 2 else 1", true),
+  )
+
+  expect table_for(text).jumps().map(jump => jump.drops()) == [drops]
+}
+
 // The models below look only at the formula's own values, at the probes.
 
 // What the formula nears from one side, worked out from two inputs on that side.

@@ -263,3 +263,21 @@ proof fn Table.keeps_across(self, trend: Trend, low: Bound, x: Fraction, high: B
     }
   }
 }
+
+// A trend that holds everywhere has one stretch with no ends.
+proof fn Table.keeps_everywhere(self, trend: Trend, stretches: [Interval]) {
+  require @are_stretches(trend, stretches)
+
+  spec all = Interval { low: :unbounded, high: :unbounded }
+  claim stretches.has(all) == @keeps_on(trend, all)
+
+  if @keeps_on(trend, all) {
+    prove @keeps_between(trend, whole(0), rational.above(whole(0)))
+    if stretches.first_where(stretch => stretch.covers(whole(0))) is some(stretch) {
+      from = rational.below(whole(0).min(stretch.low.place() else whole(0)))
+      to = rational.above(whole(0).max(stretch.high.place() else whole(0)))
+      prove @keeps_between(trend, from, to)
+      prove stretch == all
+    }
+  }
+}
