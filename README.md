@@ -94,14 +94,15 @@ These hold at every rational input. They say nothing of a call that runs out of 
 - Each flat or falling stretch holds more than one input, and is flat or falls throughout. They're
   in order, and none is missed, cut short or cut in two.
 - `never_falls()` is true just if no greater input gives a smaller value.
+- `to_formula()` gives the same function. For a line, or caps and floors, that's because the answer
+  is checked on every call. One that fails the check gives way to the chain of conditions.
 - Adding, subtracting, multiplying, dividing and comparing fractions are exact.
 - Flattening always ends.
 
 ## What's only tested
 These are tried on examples, and most on hundreds of random formulas too.
 - That only a curved product is refused, and that its path leads to it.
-- That `to_formula` gives the same function. If its answer is caps and floors, that's also checked
-  on every call.
+- That the formula from `to_formula` is a simple one.
 - Reading and printing text, and `to_float`.
 
 `Fraction(n, 0)`, and a `:min` or `:max` of an empty list, are checked at run time, and panic.

@@ -153,6 +153,9 @@ pub fn Interval.has(self, x: Fraction) -> Bool {
 
 // Returns the interval's input, if it holds just one.
 pub fn Interval.only_input(self) -> Fraction? {
+  claim (result is not none) == (@is_inhabited() and not @is_stretch())
+  claim if result is some(x) { @covers(x.exact()) }
+
   if @low is :closed(x) and @high == @low { x } else { none }
 }
 

@@ -179,6 +179,11 @@ internal fn Line.root(self) -> Fraction? {
 
 // Writes the line without a needless 0 or 1, as in "x - 2" or "5 - 3 * x".
 pub fn Line.to_formula(self) -> Formula {
+  claim every x: Rational { result.meaning(x) == @meaning(x) } by {
+    rational.negation_distributes(@slope.exact(), x)
+    commutes(@intercept.exact(), @slope.exact().times(x))
+  }
+
   if @is_flat() { return :number(@intercept) }
   if @intercept.is_zero() { return multiple_of_x(@slope) }
   if @intercept.is_negative() {
@@ -191,6 +196,11 @@ pub fn Line.to_formula(self) -> Formula {
 }
 
 fn multiple_of_x(factor: Fraction) -> Formula {
+  claim every x: Rational { result.meaning(x) == factor.exact().times(x) } by {
+    rational.zero_and_one(x)
+    commutes(x, whole(-1))
+  }
+
   if factor == Fraction(1) { return :x }
   if factor == Fraction(-1) { :negated(:x) } else { :product([:number(factor), :x]) }
 }

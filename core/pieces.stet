@@ -38,7 +38,10 @@ pub fn Table.pieces(self) -> List<Piece> {
   claim every each in result { each.interval.is_inhabited() }
   claim are_left_to_right(result)
 
+  claim result.last() is some(last) and last.interval.high is :unbounded
+
   // No piece is cut in two.
+  claim are_distinct(result)
   claim every at in 1..result.size {
     not @is_straight_across(result[at - 1].interval, result[at].interval)
   }
