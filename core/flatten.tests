@@ -62,6 +62,16 @@ test "a curved product is refused with its path" {
   expect table_for(text) fails Curved(curved) and "{curved}" == message
 }
 
+test "a curved stretch leaves out an input where the product isn't used" {
+  (text, stretch) = each(
+    ("if x == 0 then 1 else x * x", "x < 0"),
+    ("if x > -5 and x != 2 then (x - 2) * x else 0", "-5 < x < 0"),
+    ("if x != 2 then (x - 2) * (x - 2) else 0", "x < 2"),
+  )
+
+  expect table_for(text) fails Curved(curved) and "{curved.stretch}" == stretch
+}
+
 test "of several curved products, the first and innermost is reported" {
   expect table_for("1 + x * abs(x * x) * x + x * x") fails Curved(curved)
     and curved.path == [:operand(1), :operand(1), :inner]
@@ -113,9 +123,11 @@ fn inside(stretch: Interval) -> Fraction {
 
 fn expect_curve(whole: Formula, curved: Curved) {
   (x, tiny) = (inside(curved.stretch), Fraction(1, 1_000_000_000_000))
-  var node = Node.formula(whole)
-  for step in curved.path { node = step_down(node, step, x) }
-  expect node == :formula(curved.product) and curved.product is :product(_)
+  for input in [x] + samples.grid().filter(each => curved.stretch.has(each)) {
+    var node = Node.formula(whole)
+    for step in curved.path { node = step_down(node, step, input) }
+    expect node == :formula(curved.product) and curved.product is :product(_)
+  }
 
   sides = curved.product.value_at(x.sub(tiny)).add(curved.product.value_at(x.add(tiny)))
   expect sides != curved.product.value_at(x).mul(Fraction(2))

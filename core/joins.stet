@@ -2,6 +2,7 @@
 
 import ./formula { Comparison }
 import ./fraction { Fraction }
+import ./interval { Interval }
 import ./rational { Rational, greatest_of, least_of, product_of, sum_of, whole }
 import ./region { Region }
 import ./scope { Scope }
@@ -110,7 +111,8 @@ internal fn product(factors: [Table], used: Scope) -> Table fails Curve {
   multiply_all(one, factors) catch _ {
     // Two factors slope together. That's harmless outside `used`, or where a third is zero, so we
     // try again from a start that's zero in those places.
-    var needed = used.part_of(Region.everywhere())
+    inputs = used.part_of(Region.everywhere())
+    var needed = inputs
     for factor in factors {
       invariant every x: Rational {
         if used.has(x) { needed.has(x) or values_at(factors, x).has(whole(0)) }
@@ -119,8 +121,15 @@ internal fn product(factors: [Table], used: Scope) -> Table fails Curve {
       needed = needed.intersection(Region.of(factor, :not_equal))
     }
 
-    multiply_all(needed.restrict(one), factors)
+    multiply_all(needed.restrict(one), factors) catch curve { fail trimmed(curve, inputs) }
   }
+}
+
+// The left line is zero at its root, so a product may not be used there, and still show no break.
+fn trimmed(take curve: Curve, used: Region) -> Curve {
+  root = curve.left.root() else return curve
+  if not curve.stretch.has(root) or used.holds(root) { return curve }
+  Curve { ..curve, stretch: Interval { low: curve.stretch.low, high: :open(root) } }
 }
 
 fn multiply_all(start: Table, factors: [Table]) -> Table fails Curve {

@@ -18,6 +18,12 @@ internal type Region { indicator: Table }
 
 internal spec fn Region.has(self, x: Rational) -> Bool { @indicator.meaning(x) == whole(1) }
 
+internal fn Region.holds(self, x: Fraction) -> Bool {
+  claim result == @has(x.exact())
+
+  not @indicator.value_at(x).is_zero()
+}
+
 // What the indicator should be where the function has this value.
 spec fn indication(comparison: Comparison, value: Rational) -> Rational {
   if comparison.accepts(value.sign()) { whole(1) } else { whole(0) }

@@ -18,9 +18,10 @@ fn Sketch.drawn(self) -> Table {
 // Every breakpoint and root of a sketch is a multiple of a sixth, so this has those and the gaps.
 fn twelfths() -> List<Fraction> { List.filled_by(97, i => Fraction(i - 48, 12)) }
 
-fn Region.holds(self, x: Fraction) -> Bool {
+fn Region.indicates(self, x: Fraction) -> Bool {
   value = @indicator.value_at(x)
   expect value == Fraction(0) or value == Fraction(1)
+  expect @holds(x) == (value == Fraction(1))
   value == Fraction(1)
 }
 
@@ -31,12 +32,14 @@ test "a region has just the inputs that pass its comparison" (
   function = sketch.drawn()
   region = Region.of(function, comparison)
   for x in twelfths() {
-    expect region.holds(x) == comparison.accepts(function.value_at(x).sign())
+    expect region.indicates(x) == comparison.accepts(function.value_at(x).sign())
   }
 }
 
 test "regions combine as sets do" (first: Sketch, second: Sketch) {
   (a, b) = (Region.of(first.drawn(), :less), Region.of(second.drawn(), :at_most))
   only_a = a.intersection(b.complement())
-  for x in twelfths() { expect only_a.holds(x) == (a.holds(x) and not b.holds(x)) }
+  for x in twelfths() {
+    expect only_a.indicates(x) == (a.indicates(x) and not b.indicates(x))
+  }
 }

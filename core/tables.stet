@@ -140,8 +140,8 @@ internal fn Table.set_from(edit self, take point: Breakpoint) {
   if point.after != before or point.value != before.value_at(point.x) { @breakpoints.push(point) }
 }
 
-// A stretch on which both factors of a product slope.
-internal data Curve { stretch: Interval }
+// A stretch on which both factors of a product slope, and the lines that they follow there.
+internal data Curve { stretch: Interval, left: Line, right: Line }
 
 internal fn Table.add(self, other: Table) -> Table {
   claim if @is_stepped() and other.is_stepped() { result.is_stepped() }
@@ -210,8 +210,7 @@ fn combine(left: Table, operation: Operation, right: Table) -> Table fails Curve
     }
   }
 
-  first = operation.on_lines(left.first, right.first)
-    else fail curve(:unbounded, next_breakpoint(left, 0, right, 0))
+  first = operation.on_lines(left.first, right.first) else fail curve(:unbounded, left, 0, right, 0)
 
   prove every y: Rational {
     if left.is_before(0, y) and right.is_before(0, y) {
@@ -251,7 +250,7 @@ fn combine(left: Table, operation: Operation, right: Table) -> Table fails Curve
     if left.has_breakpoint(i, x) { i += 1 }
     if right.has_breakpoint(j, x) { j += 1 }
     after = operation.on_lines(left.line_after(i), right.line_after(j))
-      else fail curve(:open(x), next_breakpoint(left, i, right, j))
+      else fail curve(:open(x), left, i, right, j)
 
     prove every y: Rational {
       if x.exact().is_below(y) and left.is_before(i, y) and right.is_before(j, y) {
@@ -276,6 +275,8 @@ fn next_breakpoint(left: Table, i: Size, right: Table, j: Size) -> Fraction? {
   if a.x.compare(b.x) <= 0 { a.x } else { b.x }
 }
 
-fn curve(take low: Bound, take end: Fraction?) -> Curve {
-  Curve { stretch: Interval { low, high: if end is some(x) { :open(x) } else { :unbounded } } }
+// The curve that runs from `low` to the next breakpoint.
+fn curve(take low: Bound, left: Table, i: Size, right: Table, j: Size) -> Curve {
+  high: Bound = if next_breakpoint(left, i, right, j) is some(x) { :open(x) } else { :unbounded }
+  Curve { stretch: Interval { low, high }, left: left.line_after(i), right: right.line_after(j) }
 }
