@@ -1,8 +1,12 @@
 // The sum, the minimum, the maximum and the product of any number of tables.
 
+part curves
+
 import ./formula { Comparison }
 import ./fraction { Fraction }
 import ./interval { Interval }
+import ./line { Line }
+import ./polynomial { Polynomial }
 import ./rational { Rational, greatest_of, least_of, product_of, sum_of, whole }
 import ./region { Region }
 import ./scope { Scope }
@@ -44,9 +48,14 @@ proof fn Join.splits(self, values: [Rational], at: Int) {
 }
 
 proof fn zero_factor(values: [Rational]) {
-  claim if values.has(whole(0)) { product_of(values) == whole(0) }
+  claim values.has(whole(0)) == (product_of(values) == whole(0))
 
-  if values.size > 0 { zero_factor(values[..values.size - 1]) }
+  if values.last() is some(last) {
+    zero_factor(values[..values.size - 1])
+    rational.sign_of_product(product_of(values[..values.size - 1]), last)
+    rational.zero_and_one(last)
+    rational.zero_and_one(product_of(values[..values.size - 1]))
+  }
 }
 
 internal fn absolute(function: Table) -> Table {
@@ -107,26 +116,48 @@ internal fn product(factors: [Table], used: Scope) -> Table fails Curve {
     zero_factor(values_at(factors, x))
   }
 
+  claim if fails Curve(found) {
+    used.has_all(found.stretch) and curve_together(factors, found.stretch)
+  }
+
   one = Table.constant(Fraction(1))
   multiply_all(one, factors) catch _ {
     // Two factors slope together. That's harmless outside `used`, or where a third is zero, so we
     // try again from a start that's zero in those places.
     inputs = used.part_of(Region.everywhere())
     var needed = inputs
-    for factor in factors {
+    for at, factor in factors {
       invariant every x: Rational {
         if used.has(x) { needed.has(x) or values_at(factors, x).has(whole(0)) }
+      }
+
+      invariant every x: Rational {
+        if needed.has(x) {
+          used.has(x) and every done in factors[..at] { done.meaning(x) != whole(0) }
+        }
       }
 
       needed = needed.intersection(Region.of(factor, :not_equal))
     }
 
-    multiply_all(needed.restrict(one), factors) catch curve { fail trimmed(curve, inputs) }
+    start = needed.restrict(one)
+    multiply_all(start, factors) catch curve {
+      proof is_curved_where_used(start, factors, curve, inputs)
+      fail trimmed(curve, inputs)
+    }
   }
 }
 
 // The left line is zero at its root, so a product may not be used there, and still show no break.
 fn trimmed(take curve: Curve, used: Region) -> Curve {
+  proved require curve.is_proper()
+  claim result.stretch.is_stretch()
+  claim every x: Rational {
+    if result.stretch.covers(x) {
+      (old curve).stretch.covers(x) and (used.has(x) or (old curve).left.meaning(x) != whole(0))
+    }
+  }
+
   root = curve.left.root() else return curve
   if not curve.stretch.has(root) or used.holds(root) { return curve }
   Curve { ..curve, stretch: Interval { low: curve.stretch.low, high: :open(root) } }
@@ -139,13 +170,21 @@ fn multiply_all(start: Table, factors: [Table]) -> Table fails Curve {
     }
   }
 
+  claim if fails Curve(found) {
+    any at in 0..factors.size { stops_at(start, factors, at, found) }
+  }
+
   var total = copy start
   for at, factor in factors {
     invariant every x: Rational {
       total.meaning(x) == start.meaning(x).times(product_of(values_at(factors, x)[..at]))
     }
 
-    total = total.mul(factor)
+    total = total.mul(factor) catch curve {
+      prove stops_at(start, factors, at, curve)
+      fail curve
+    }
+
     prove every x: Rational {
       total.meaning(x) == start.meaning(x).times(product_of(values_at(factors, x)[..at + 1]))
     } by {

@@ -47,29 +47,17 @@ proof fn Line.difference_at(self, other: Line, x: Rational) {
   rational.zero_and_one(@meaning(x))
 }
 
-// From one input to another, a line's value moves by its slope times the distance.
-internal proof fn Line.rise(self, a: Rational, b: Rational) {
-  claim @meaning(b) == @meaning(a).plus(b.minus(a).times(@slope.exact()))
-
-  slope = @slope.exact()
-  rational.difference_adds_back(b, a)
-  times_distributes(a, b.minus(a), slope)
-  commutes(slope, a)
-  commutes(slope, b)
-  rational.sums_regroup(a.times(slope), b.minus(a).times(slope), @intercept.exact(), whole(0))
-}
-
 internal proof fn Line.moves_with_slope(self, a: Rational, b: Rational) {
   claim @meaning(b).order(@meaning(a)) == b.order(a) * @slope.exact().sign()
 
-  @rise(a, b)
+  rational.line_rises(@slope.exact(), @intercept.exact(), a, b)
   rational.order_of_sum(@meaning(a), b.minus(a).times(@slope.exact()))
   rational.sign_of_product(b.minus(a), @slope.exact())
   rational.sign_of_difference(b, a)
 }
 
 // Where a sloping line has this value.
-spec fn Line.input_for(self, value: Rational) -> Rational {
+internal spec fn Line.input_for(self, value: Rational) -> Rational {
   opaque
 
   require not @is_level()

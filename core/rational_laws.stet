@@ -183,6 +183,58 @@ pub proof fn negation_distributes(a: Rational, b: Rational) {
   zero_and_one(a.times(b))
 }
 
+pub proof fn times_distributes_left(factor: Rational, a: Rational, b: Rational) {
+  claim factor.times(a.plus(b)) == factor.times(a).plus(factor.times(b))
+
+  times_distributes(a, b, factor)
+  commutes(factor, a.plus(b))
+  commutes(factor, a)
+  commutes(factor, b)
+}
+
+pub proof fn products_regroup(a: Rational, b: Rational, c: Rational, d: Rational) {
+  claim a.times(b).times(c.times(d)) == a.times(c).times(b.times(d))
+
+  times_associates(a, b, c.times(d))
+  times_associates(a, c, b.times(d))
+  times_associates(b, c, d)
+  times_associates(c, b, d)
+  commutes(b, c)
+}
+
+pub proof fn differences_add(a: Rational, b: Rational, c: Rational) {
+  claim b.minus(c).plus(a.minus(b)) == a.minus(c)
+
+  sums_regroup(b, c.negated(), a.minus(b), whole(0))
+  difference_adds_back(a, b)
+}
+
+// From one input to another, a line's value moves by its slope times the distance.
+pub proof fn line_rises(slope: Rational, intercept: Rational, a: Rational, b: Rational) {
+  claim slope.times(b).plus(intercept)
+    == slope.times(a).plus(intercept).plus(b.minus(a).times(slope))
+
+  difference_adds_back(b, a)
+  times_distributes(a, b.minus(a), slope)
+  commutes(slope, a)
+  commutes(slope, b)
+  sums_regroup(a.times(slope), b.minus(a).times(slope), intercept, whole(0))
+}
+
+// Different slopes from one start give different values.
+pub proof fn cancels(start: Rational, distance: Rational, a: Rational, b: Rational) {
+  require distance != whole(0), start.plus(distance.times(a)) == start.plus(distance.times(b))
+  claim a == b
+
+  commutes(start, distance.times(a))
+  commutes(start, distance.times(b))
+  line_rises(distance, start, a, b)
+  order_of_sum(distance.times(a).plus(start), b.minus(a).times(distance))
+  sign_of_product(b.minus(a), distance)
+  sign_of_difference(b, a)
+  zero_and_one(distance)
+}
+
 // A line that's zero at two inputs is zero everywhere.
 pub proof fn one_root(slope: Rational, intercept: Rational, u: Rational, v: Rational) {
   require u != v,

@@ -1,5 +1,6 @@
 // The inputs at which a formula uses one of its parts.
 
+import ./interval { Interval }
 import ./rational { Rational }
 import ./region { Region }
 
@@ -11,6 +12,12 @@ internal spec fn Scope.has(self, x: Rational) -> Bool {
   match self {
     :everywhere => true
     :within(outer, region) => outer.has(x) and region.has(x)
+  }
+}
+
+internal spec fn Scope.has_all(self, stretch: Interval) -> Bool {
+  every x: Rational {
+    if stretch.covers(x) { @has(x) }
   }
 }
 

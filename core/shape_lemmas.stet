@@ -281,3 +281,30 @@ proof fn Table.keeps_everywhere(self, trend: Trend, stretches: [Interval]) {
     }
   }
 }
+
+// The gap that holds the inputs just above x.
+spec fn Table.gap_above(self, x: Rational) -> Int {
+  passed = count_below(@breakpoints, x)
+  if @is_before(passed, x) { passed } else { passed + 1 }
+}
+
+// The line that the function follows just above x.
+internal spec fn Table.line_above(self, x: Rational) -> Line {
+  opaque
+  @gap_line(@gap_above(x))
+}
+
+// An input between x and `limit`, up to which the function keeps to that line.
+internal spec fn Table.end_above(self, x: Rational, limit: Rational) -> Rational {
+  opaque
+
+  require x.is_below(limit)
+  claim x.is_below(result) and result.is_below(limit)
+  claim every y: Rational {
+    if x.is_below(y) and y.is_below(result) { @meaning(y) == @line_above(x).meaning(y) }
+  }
+
+  proof @follows_gap(@gap_above(x))
+
+  rational.between(x, limit.min(@gap(@gap_above(x)).high.place() else limit))
+}

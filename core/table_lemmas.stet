@@ -96,3 +96,13 @@ proof fn Table.cannot_join(self, a: Piece, b: Piece) {
     if b.interval.is_stretch() { @follows_one_line(b.interval, b.line, both) }
   }
 }
+
+// The inputs just above an open bound are between this many breakpoints and the rest.
+spec fn Table.has_in_gap(self, passed: Int, low: Bound) -> Bool {
+  0 <= passed <= @breakpoints.size and match low {
+    :unbounded => passed == 0
+    :open(x) => @is_before(passed, x.exact())
+      and (passed == 0 or not x.exact().is_below(@breakpoints[passed - 1].x.exact()))
+    :closed(_) => false
+  }
+}

@@ -143,6 +143,20 @@ internal fn Table.set_from(edit self, take point: Breakpoint) {
 // A stretch on which both factors of a product slope, and the lines that they follow there.
 internal data Curve { stretch: Interval, left: Line, right: Line }
 
+// The stretch holds more than one input, but not its ends, and both lines slope.
+internal spec fn Curve.is_proper(self) -> Bool {
+  @stretch.is_stretch()
+    and @stretch.low is not :closed(_)
+    and @stretch.high is not :closed(_)
+    and not @left.is_level()
+    and not @right.is_level()
+}
+
+internal spec fn Curve.is_between(self, left: Table, right: Table) -> Bool {
+  opaque
+  @is_proper() and left.follows(@left, @stretch) and right.follows(@right, @stretch)
+}
+
 internal fn Table.add(self, other: Table) -> Table {
   claim if @is_stepped() and other.is_stepped() { result.is_stepped() }
   claim every x: Rational { result.meaning(x) == @meaning(x).plus(other.meaning(x)) }
@@ -151,6 +165,7 @@ internal fn Table.add(self, other: Table) -> Table {
 }
 
 internal fn Table.mul(self, other: Table) -> Table fails Curve {
+  claim if fails Curve(found) { found.is_between(self, other) }
   claim if @is_stepped() or other.is_stepped() { succeeds }
   claim if @is_stepped() and other.is_stepped() { succeeds and result.is_stepped() }
   claim every x: Rational {
@@ -202,6 +217,7 @@ fn Operation.on_lines(self, left: Line, right: Line) -> Line? {
 
 // Walks through the breakpoints of both tables in order. `i` and `j` count those that are behind.
 fn combine(left: Table, operation: Operation, right: Table) -> Table fails Curve {
+  claim if fails Curve(found) { found.is_between(left, right) }
   claim if operation == :add or left.is_stepped() or right.is_stepped() { succeeds }
   claim if left.is_stepped() and right.is_stepped() { succeeds and result.is_stepped() }
   claim every x: Rational {
@@ -277,6 +293,14 @@ fn next_breakpoint(left: Table, i: Size, right: Table, j: Size) -> Fraction? {
 
 // The curve that runs from `low` to the next breakpoint.
 fn curve(take low: Bound, left: Table, i: Size, right: Table, j: Size) -> Curve {
+  proved require left.has_in_gap(i, low) and right.has_in_gap(j, low)
+  claim if not left.gap_line(i).is_level() and not right.gap_line(j).is_level() {
+    result.is_between(left, right)
+  } by {
+    left.follows_gap(i)
+    right.follows_gap(j)
+  }
+
   high: Bound = if next_breakpoint(left, i, right, j) is some(x) { :open(x) } else { :unbounded }
   Curve { stretch: Interval { low, high }, left: left.line_after(i), right: right.line_after(j) }
 }
