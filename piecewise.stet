@@ -49,6 +49,9 @@ pub fn flatten(whole: Formula) -> Table fails Curved {
     if succeeds { result.meaning(x) == whole.meaning(x) }
   }
 
+  // A refusal names a product that's used and curved, and the path that leads to it.
+  claim if fails Curved(curved) { curved.is_true_of(whole) }
+
   flattening.flatten(whole)
 }
 

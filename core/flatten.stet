@@ -1,46 +1,23 @@
 // Works upward through a formula, and makes each part's table from those of its own parts.
 
+part refusal, refusal_lemmas
+
 import ./formula { Branch, Condition, Formula }
 import ./fraction { Fraction }
 import ./interval { Interval }
 import ./joins { absolute, join_all, product, values_at }
 import ./line { Line }
-import ./rational { Rational, whole }
+import ./rational { Rational, product_of, whole }
 import ./region { Region }
 import ./scope { Scope }
 import ./tables { Curve, Table }
-
-// A product that can't be a straight piece. `path` leads to it from the top of the formula, and
-// `stretch` is some of the inputs on which it's curved.
-pub data Curved { path: List<Step>, product: Formula, stretch: Interval }
-
-// One step down from a formula or a condition. Positions count from 0.
-pub type Step =
-  // Into the list of a `sum`, `product`, `min`, `max`, `all_of` or `any_of`.
-  | operand(Size)
-  // Into a `negated`, an `abs` or an `opposite`.
-  | inner
-  // Into the parts of a `cases`.
-  | condition(Size)
-  | value(Size)
-  | otherwise
-  // Into the sides of a `compare`.
-  | left
-  | right
-
-Curved is Shown {
-  fn text(self) -> Text {
-    place = if @path.is_empty() { "the top" } else { @path.map(step => "{step}").join(".") }
-    "the product {@product} at {place} is curved for {@stretch}"
-  }
-}
-
-fn Curved.under(take self, step: Step) -> Curved { Curved { ..self, path: [step] + @path } }
 
 pub fn flatten(root: Formula) -> Table fails Curved {
   claim every x: Rational {
     if succeeds { result.meaning(x) == root.meaning(x) }
   }
+
+  claim if fails Curved(curved) { curved.is_true_of(root) }
 
   table_of(root, :everywhere)
 }
@@ -54,6 +31,10 @@ fn table_of(node: Formula, used: Scope) -> Table fails Curved {
     if succeeds and used.has(x) { result.meaning(x) == node.meaning(x) }
   }
 
+  claim if fails Curved(curved) {
+    curved.is_in(:formula(node)) and used.has_all(curved.stretch)
+  }
+
   match node {
     :x => Table.straight(Line { slope: Fraction(1), intercept: Fraction(0) })
     :number(number) => Table.constant(number)
@@ -63,9 +44,7 @@ fn table_of(node: Formula, used: Scope) -> Table fails Curved {
     :sum(terms) => join_all(:sum, tables_of(terms, used))
     :min(operands) => join_all(:min, tables_of(operands, used))
     :max(operands) => join_all(:max, tables_of(operands, used))
-    :product(factors) => product(tables_of(factors, used), used) catch Curve(curve) {
-      fail Curved { path: [], product: node, stretch: curve.stretch }
-    }
+    :product(factors) => table_of_product(factors, tables_of(factors, used), used)
     :cases(branches, otherwise) => table_of_cases(branches, otherwise, used)
   }
 }
@@ -74,6 +53,10 @@ fn table_under(step: Step, node: Formula, used: Scope) -> Table fails Curved {
   decreases (node.weight(), 1)
   claim every x: Rational {
     if succeeds and used.has(x) { result.meaning(x) == node.meaning(x) }
+  }
+
+  claim if fails Curved(curved) {
+    curved.is_under(step, :formula(node)) and used.has_all(curved.stretch)
   }
 
   table_of(node, used) catch curved { fail curved.under(step) }
@@ -88,10 +71,42 @@ fn tables_of(operands: [Formula], used: Scope) -> List<Table> fails Curved {
     }
   }
 
+  claim if fails Curved(curved) {
+    curved.is_in_operand(operands) and used.has_all(curved.stretch)
+  }
+
   var functions = List<Table>()
   for at, operand in operands { functions.push(table_under(:operand(at), operand, used)) }
 
   functions
+}
+
+fn table_of_product(factors: List<Formula>, functions: [Table], used: Scope) -> Table fails Curved {
+  spec node = Formula.product(factors)
+  proved require every x: Rational {
+    if used.has(x) {
+      values_at(functions, x) == factors.map(factor => factor.meaning(x))
+    }
+  }
+
+  claim every x: Rational {
+    if succeeds and used.has(x) { result.meaning(x) == node.meaning(x) }
+  }
+
+  claim if fails Curved(curved) {
+    curved.path.is_empty()
+      and curved.product == node
+      and is_curved_product(node, curved.stretch)
+      and used.has_all(curved.stretch)
+  }
+
+  prove every x: Rational {
+    if used.has(x) { node.meaning(x) == product_of(values_at(functions, x)) }
+  }
+
+  product(functions, used) catch Curve(curve) {
+    fail Curved { path: [], product: :product(factors), stretch: curve.stretch }
+  }
 }
 
 fn table_of_cases(branches: [Branch], otherwise: Formula, used: Scope) -> Table fails Curved {
@@ -105,6 +120,10 @@ fn table_of_cases(branches: [Branch], otherwise: Formula, used: Scope) -> Table 
           otherwise.meaning(x)
         }
     }
+  }
+
+  claim if fails Curved(curved) {
+    curved.is_in_cases(branches, otherwise) and used.has_all(curved.stretch)
   }
 
   if branches.is_empty() { return table_under(:otherwise, otherwise, used) }
@@ -125,13 +144,6 @@ fn Chain.or_else(self, rest: Table) -> Table {
   @value.add(@unmet.restrict(rest))
 }
 
-// None of the conditions in `from..to` holds at x.
-spec fn skips(branches: [Branch], from: Int, to: Int, x: Rational) -> Bool {
-  every at, branch in branches {
-    if from <= at < to { not branch.condition.is_met(x) }
-  }
-}
-
 // Flattens the branches in `from..to`. Halving keeps a long chain from taking quadratic time.
 fn chain_of(branches: [Branch], from: Size, to: Size, used: Scope) -> Chain fails Curved {
   require from < to <= branches.size
@@ -141,6 +153,10 @@ fn chain_of(branches: [Branch], from: Size, to: Size, used: Scope) -> Chain fail
       result.unmet.has(x) == skips(branches, from, to, x)
         and (if result.unmet.has(x) { result.value.meaning(x) == whole(0) })
     }
+  }
+
+  claim if fails Curved(curved) {
+    curved.is_in_chain(branches, from, to) and used.has_all(curved.stretch)
   }
 
   claim every x: Rational {
@@ -173,6 +189,10 @@ fn region_of(condition: Condition, used: Scope) -> Region fails Curved {
     if succeeds and used.has(x) { result.has(x) == condition.is_met(x) }
   }
 
+  claim if fails Curved(curved) {
+    curved.is_in(:condition(condition)) and used.has_all(curved.stretch)
+  }
+
   match condition {
     :compare(left, comparison, right) =>
       Region.comparing(table_under(:left, left, used), comparison, table_under(:right, right, used))
@@ -188,6 +208,10 @@ fn region_under(step: Step, condition: Condition, used: Scope) -> Region fails C
     if succeeds and used.has(x) { result.has(x) == condition.is_met(x) }
   }
 
+  claim if fails Curved(curved) {
+    curved.is_under(step, :condition(condition)) and used.has_all(curved.stretch)
+  }
+
   region_of(condition, used) catch curved { fail curved.under(step) }
 }
 
@@ -199,6 +223,8 @@ fn regions_of(parts: [Condition], used: Scope) -> List<Region> fails Curved {
       every at, part in parts { result[at].has(x) == part.is_met(x) }
     }
   }
+
+  claim if fails Curved(curved) { curved.is_in_part(parts) and used.has_all(curved.stretch) }
 
   var regions = List<Region>()
   for at, part in parts { regions.push(region_under(:operand(at), part, used)) }

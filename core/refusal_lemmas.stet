@@ -1,0 +1,99 @@
+// What a refusal means partway down a formula.
+
+part of flatten
+
+// The refusal that a part would have made, before the first step was put on its path.
+spec fn Curved.rest(self) -> Curved {
+  Curved { ..self, path: if @path.is_empty() { @path } else { @path[1..] } }
+}
+
+// The path starts with this step, and the rest is true of the part that the step leads to.
+spec fn Curved.is_under(self, step: Step, node: Part) -> Bool {
+  @path.first() == step and @rest().is_in(node)
+}
+
+spec fn Curved.is_in_operand(self, operands: [Formula]) -> Bool {
+  @path.first() is some(:operand(at))
+    and operands.get(at) is some(operand)
+    and @rest().is_in(:formula(operand))
+}
+
+spec fn Curved.is_in_part(self, parts: [Condition]) -> Bool {
+  @path.first() is some(:operand(at))
+    and parts.get(at) is some(each)
+    and @rest().is_in(:condition(each))
+}
+
+// It's in a branch in `from..to`, and none of those before it is taken on the stretch.
+spec fn Curved.is_in_chain(self, branches: [Branch], from: Int, to: Int) -> Bool {
+  step = @path.first() else return false
+  (:condition(at) | :value(at)) = step else return false
+  branch = branches.get(at) else return false
+  from <= at < to
+    and @rest()
+      .is_in(if step is :value(_) { :formula(branch.value) } else { :condition(branch.condition) })
+    and every x: Rational {
+      if @stretch.covers(x) { branch_part(branches, from, step, x) is not none }
+    }
+}
+
+spec fn Curved.is_in_cases(self, branches: [Branch], otherwise: Formula) -> Bool {
+  @is_in_chain(branches, 0, branches.size)
+    or (@is_under(:otherwise, :formula(otherwise)) and every x: Rational {
+      if @stretch.covers(x) { skips(branches, 0, branches.size, x) }
+    })
+}
+
+proof fn Curved.steps_into_cases(self, branches: List<Branch>, otherwise: Formula) {
+  claim @is_in(:formula(:cases(branches, otherwise))) == @is_in_cases(branches, otherwise)
+
+  node = Part.formula(:cases(branches, otherwise))
+  if is_curved_product(@product, @stretch) {
+    sample = @stretch.sample()
+    prove @product is :product(_) and @stretch.covers(sample)
+    if @is_in(node) {
+      prove node.follow(@path, sample) == :formula(@product)
+      prove not @path.is_empty()
+      if node.child(@path[0], sample) is some(child) {
+        prove every x: Rational {
+          if @stretch.covers(x) { node.child(@path[0], x) == child }
+        }
+
+        prove @rest().is_in(child)
+      }
+    }
+  }
+}
+
+// `is_in`, one level at a time.
+proof fn Curved.steps_into_formula(self, node: Formula) {
+  about @is_in(:formula(node))
+  claim @is_in(:formula(node)) == match node {
+    :x | :number(_) => false
+    :negated(inner) | :abs(inner) => @is_under(:inner, :formula(inner))
+    :sum(parts) => @is_in_operand(parts)
+    :min(parts) | :max(parts) => @is_in_operand(parts)
+    :product(parts) => @is_in_operand(parts)
+      or (@path.is_empty() and @product == node and is_curved_product(node, @stretch))
+    :cases(branches, otherwise) => @is_in_cases(branches, otherwise)
+  }
+
+  if node is :cases(branches, otherwise) { @steps_into_cases(branches, otherwise) }
+  if is_curved_product(@product, @stretch) {
+    prove @product is :product(_) and @stretch.covers(@stretch.sample())
+  }
+}
+
+proof fn Curved.steps_into_condition(self, node: Condition) {
+  about @is_in(:condition(node))
+  claim @is_in(:condition(node)) == match node {
+    :compare(left, _, right) =>
+      @is_under(:left, :formula(left)) or @is_under(:right, :formula(right))
+    :all_of(parts) | :any_of(parts) => @is_in_part(parts)
+    :opposite(inner) => @is_under(:inner, :condition(inner))
+  }
+
+  if is_curved_product(@product, @stretch) {
+    prove @product is :product(_) and @stretch.covers(@stretch.sample())
+  }
+}
