@@ -84,6 +84,9 @@ is a panic.
 These hold at every rational input. They say nothing of a call that runs out of memory or stack.
 - When `flatten` gives a table, it has the formula's value at every input, including exactly on a
   breakpoint.
+- `flatten` refuses a formula just if it uses a product on a stretch where no line fits any part of
+  that product's graph. The refusal has such a product and stretch, and a path to the product that
+  the formula takes at every input of the stretch.
 - Formulas that describe the same function give the same table, if neither is refused (proved.stet).
 - Every input is in exactly one of the `pieces()`, and that piece's line gives the table's value.
   They run from left to right, none is empty, and no one line would do for two neighbors.
@@ -101,7 +104,7 @@ These hold at every rational input. They say nothing of a call that runs out of 
 
 ## What's only tested
 These are tried on examples, and most on hundreds of random formulas too.
-- That only a curved product is refused, and that its path leads to it.
+- Which product is reported when several are curved.
 - That the formula from `to_formula` is a simple one.
 - Reading and printing text, and `to_float`.
 

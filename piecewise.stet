@@ -52,6 +52,11 @@ pub fn flatten(whole: Formula) -> Table fails Curved {
   // A refusal names a product that's used and curved, and the path that leads to it.
   claim if fails Curved(curved) { curved.is_true_of(whole) }
 
+  // If there's any such product, the formula is refused.
+  claim every curved: Curved {
+    if curved.is_true_of(whole) { fails }
+  }
+
   flattening.flatten(whole)
 }
 

@@ -19,6 +19,10 @@ pub fn flatten(root: Formula) -> Table fails Curved {
 
   claim if fails Curved(curved) { curved.is_true_of(root) }
 
+  claim every curved: Curved {
+    if curved.is_true_of(root) { fails }
+  }
+
   table_of(root, :everywhere)
 }
 
@@ -33,6 +37,10 @@ fn table_of(node: Formula, used: Scope) -> Table fails Curved {
 
   claim if fails Curved(curved) {
     curved.is_in(:formula(node)) and used.has_all(curved.stretch)
+  }
+
+  claim every curved: Curved {
+    if curved.is_in(:formula(node)) and used.has_all(curved.stretch) { fails }
   }
 
   match node {
@@ -59,6 +67,10 @@ fn table_under(step: Step, node: Formula, used: Scope) -> Table fails Curved {
     curved.is_under(step, :formula(node)) and used.has_all(curved.stretch)
   }
 
+  claim every curved: Curved {
+    if curved.is_under(step, :formula(node)) and used.has_all(curved.stretch) { fails }
+  }
+
   table_of(node, used) catch curved { fail curved.under(step) }
 }
 
@@ -73,6 +85,10 @@ fn tables_of(operands: [Formula], used: Scope) -> List<Table> fails Curved {
 
   claim if fails Curved(curved) {
     curved.is_in_operand(operands) and used.has_all(curved.stretch)
+  }
+
+  claim every curved: Curved {
+    if curved.is_in_operand(operands) and used.has_all(curved.stretch) { fails }
   }
 
   var functions = List<Table>()
@@ -100,6 +116,12 @@ fn table_of_product(factors: List<Formula>, functions: [Table], used: Scope) -> 
       and used.has_all(curved.stretch)
   }
 
+  claim every stretch: Interval {
+    if is_curved_product(node, stretch) and used.has_all(stretch) { fails }
+  } by {
+    if succeeds { has_no_table(node, stretch, result) }
+  }
+
   prove every x: Rational {
     if used.has(x) { node.meaning(x) == product_of(values_at(functions, x)) }
   }
@@ -124,6 +146,10 @@ fn table_of_cases(branches: [Branch], otherwise: Formula, used: Scope) -> Table 
 
   claim if fails Curved(curved) {
     curved.is_in_cases(branches, otherwise) and used.has_all(curved.stretch)
+  }
+
+  claim every curved: Curved {
+    if curved.is_in_cases(branches, otherwise) and used.has_all(curved.stretch) { fails }
   }
 
   if branches.is_empty() { return table_under(:otherwise, otherwise, used) }
@@ -157,6 +183,10 @@ fn chain_of(branches: [Branch], from: Size, to: Size, used: Scope) -> Chain fail
 
   claim if fails Curved(curved) {
     curved.is_in_chain(branches, from, to) and used.has_all(curved.stretch)
+  }
+
+  claim every curved: Curved {
+    if curved.is_in_chain(branches, from, to) and used.has_all(curved.stretch) { fails }
   }
 
   claim every x: Rational {
@@ -193,6 +223,10 @@ fn region_of(condition: Condition, used: Scope) -> Region fails Curved {
     curved.is_in(:condition(condition)) and used.has_all(curved.stretch)
   }
 
+  claim every curved: Curved {
+    if curved.is_in(:condition(condition)) and used.has_all(curved.stretch) { fails }
+  }
+
   match condition {
     :compare(left, comparison, right) =>
       Region.comparing(table_under(:left, left, used), comparison, table_under(:right, right, used))
@@ -212,6 +246,10 @@ fn region_under(step: Step, condition: Condition, used: Scope) -> Region fails C
     curved.is_under(step, :condition(condition)) and used.has_all(curved.stretch)
   }
 
+  claim every curved: Curved {
+    if curved.is_under(step, :condition(condition)) and used.has_all(curved.stretch) { fails }
+  }
+
   region_of(condition, used) catch curved { fail curved.under(step) }
 }
 
@@ -225,6 +263,10 @@ fn regions_of(parts: [Condition], used: Scope) -> List<Region> fails Curved {
   }
 
   claim if fails Curved(curved) { curved.is_in_part(parts) and used.has_all(curved.stretch) }
+
+  claim every curved: Curved {
+    if curved.is_in_part(parts) and used.has_all(curved.stretch) { fails }
+  }
 
   var regions = List<Region>()
   for at, part in parts { regions.push(region_under(:operand(at), part, used)) }

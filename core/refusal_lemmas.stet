@@ -97,3 +97,21 @@ proof fn Curved.steps_into_condition(self, node: Condition) {
     prove @product is :product(_) and @stretch.covers(@stretch.sample())
   }
 }
+
+// A table is straight somewhere on any stretch, so it can't be a curved product's.
+proof fn has_no_table(node: Formula, stretch: Interval, function: Table) {
+  claim if is_curved_product(node, stretch) {
+    any x: Rational { stretch.covers(x) and function.meaning(x) != node.meaning(x) }
+  }
+
+  if is_curved_product(node, stretch) {
+    low = stretch.sample()
+    high = function.end_above(low, stretch.sample_above(low))
+    prove stretch.covers(low) and stretch.covers(high)
+    prove any x: Rational {
+      low.is_below(x)
+        and x.is_below(high)
+        and node.meaning(x) != function.line_above(low).meaning(x)
+    }
+  }
+}
