@@ -100,12 +100,13 @@ These hold at every rational input. They say nothing of a call that runs out of 
 - `to_formula()` gives the same function. For a line, or caps and floors, that's because the answer
   is checked on every call. One that fails the check gives way to the chain of conditions.
 - Adding, subtracting, multiplying, dividing and comparing fractions are exact.
-- Flattening always ends.
+- `parse`, `flatten` and a table's methods always end, and don't panic. The one exception is that
+  `to_formula` would panic if its own caps and floors were refused as curved.
 
 ## What's only tested
 These are tried on examples, and most on hundreds of random formulas too.
 - Which product is reported when several are curved.
-- That the formula from `to_formula` is a simple one.
+- That the formula from `to_formula` is a simple one, and that it never meets that panic.
 - Reading and printing text, and `to_float`.
 
 `Fraction(n, 0)`, and a `:min` or `:max` of an empty list, are checked at run time, and panic.

@@ -57,8 +57,17 @@ pub fn flatten(whole: Formula) -> Table fails Curved {
     if curved.is_true_of(whole) { fails }
   }
 
+  // So any other formula gets a table, if there's enough memory and stack.
+  claim terminates
+  claim never panics except ["deep recursion"]
+
   flattening.flatten(whole)
 }
 
 // Reads a formula from text, such as "if x < 100 then 2 else min(0.03 * x, 25)".
-pub fn parse(text: Str) -> Formula fails ParseError { parser.parse(text) }
+pub fn parse(text: Str) -> Formula fails ParseError {
+  claim terminates
+  claim never panics except ["deep recursion"]
+
+  parser.parse(text)
+}

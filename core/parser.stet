@@ -22,6 +22,7 @@ pub fn parse(text: Str) -> Formula fails ParseError {
 
 fn read_formula(edit input: Scanner) -> Formula {
   max_depth max_nesting
+  claim input.remaining() <= (old input).remaining()
 
   var branches = List<Branch>()
   while input.eat_keyword("if", word_bytes) {
@@ -41,6 +42,8 @@ fn expect_keyword(edit input: Scanner, keyword: Str) {
 }
 
 fn read_sum(edit input: Scanner) -> Formula {
+  claim input.remaining() <= (old input).remaining()
+
   var terms: List<Formula> = [read_product(edit input)]
   loop {
     if input.eat_token("+") {
@@ -54,6 +57,8 @@ fn read_sum(edit input: Scanner) -> Formula {
 }
 
 fn read_product(edit input: Scanner) -> Formula {
+  claim input.remaining() <= (old input).remaining()
+
   var factors: List<Formula> = [read_factor(edit input)]
   loop {
     if input.eat_token("*") {
@@ -73,6 +78,8 @@ fn read_product(edit input: Scanner) -> Formula {
 }
 
 fn read_reciprocal(edit input: Scanner) -> Fraction {
+  claim input.remaining() <= (old input).remaining()
+
   _ = input.skip_to_token()
   start = input.offset()
   :number(divisor) =
@@ -82,6 +89,8 @@ fn read_reciprocal(edit input: Scanner) -> Fraction {
 }
 
 fn read_factor(edit input: Scanner) -> Formula {
+  claim input.remaining() <= (old input).remaining()
+
   var is_negated = false
   while input.eat_token("-") { is_negated = not is_negated }
   atom = read_atom(edit input)
@@ -90,6 +99,8 @@ fn read_factor(edit input: Scanner) -> Formula {
 }
 
 fn read_atom(edit input: Scanner) -> Formula {
+  claim input.remaining() <= (old input).remaining()
+
   if input.skip_to_token() == '(' { return read_enclosed(edit input) }
 
   start = input.offset()
@@ -106,6 +117,8 @@ fn read_atom(edit input: Scanner) -> Formula {
 }
 
 fn read_enclosed(edit input: Scanner) -> Formula {
+  claim input.remaining() <= (old input).remaining()
+
   input.expect_token("(")
   inner = read_formula(edit input)
   input.expect_token(")")
@@ -113,6 +126,8 @@ fn read_enclosed(edit input: Scanner) -> Formula {
 }
 
 fn read_operands(edit input: Scanner) -> Operands {
+  claim input.remaining() <= (old input).remaining()
+
   input.expect_token("(")
   var operands: List<Formula> = [read_formula(edit input)]
   while input.eat_token(",") { operands.push(read_formula(edit input)) }
@@ -122,6 +137,7 @@ fn read_operands(edit input: Scanner) -> Operands {
 
 fn read_condition(edit input: Scanner) -> Condition {
   max_depth max_nesting
+  claim input.remaining() <= (old input).remaining()
 
   var parts: List<Condition> = [read_conjunction(edit input)]
   while input.eat_keyword("or", word_bytes) { parts.push(read_conjunction(edit input)) }
@@ -129,12 +145,16 @@ fn read_condition(edit input: Scanner) -> Condition {
 }
 
 fn read_conjunction(edit input: Scanner) -> Condition {
+  claim input.remaining() <= (old input).remaining()
+
   var parts: List<Condition> = [read_negation(edit input)]
   while input.eat_keyword("and", word_bytes) { parts.push(read_negation(edit input)) }
   if parts.size == 1 { parts.remove(0) } else { :all_of(parts) }
 }
 
 fn read_negation(edit input: Scanner) -> Condition {
+  claim input.remaining() <= (old input).remaining()
+
   var is_negated = false
   while input.eat_keyword("not", word_bytes) { is_negated = not is_negated }
   inner = read_comparison(edit input)
@@ -142,6 +162,8 @@ fn read_negation(edit input: Scanner) -> Condition {
 }
 
 fn read_comparison(edit input: Scanner) -> Condition {
+  claim input.remaining() <= (old input).remaining()
+
   if input.skip_to_token() == '(' and encloses_condition(input.rest) {
     input.expect_token("(")
     inner = read_condition(edit input)

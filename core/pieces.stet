@@ -33,6 +33,8 @@ pub spec fn are_left_to_right(pieces: [Piece]) -> Bool {
 // piece on its right if it's on that line, or else with the one on its left. If it's on neither, it
 // has a flat piece to itself.
 pub fn Table.pieces(self) -> List<Piece> {
+  claim terminates
+  claim never panics except ["deep recursion"]
   claim every x: Rational { pieces_at(result, x) == 1 }
   claim every each in result { @follows(each.line, each.interval) }
   claim every each in result { each.interval.is_inhabited() }

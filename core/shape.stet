@@ -52,6 +52,9 @@ pub spec fn Table.passes_as(self, passage: Jump) -> Bool {
 
 // Returns the jumps from left to right.
 pub fn Table.jumps(self) -> List<Jump> {
+  claim terminates
+  claim never panics except ["deep recursion"]
+
   // No jump is missed or made up.
   claim every x: Rational {
     (any jump in result { jump.x.exact() == x }) == not @is_continuous_at(x)
@@ -100,6 +103,8 @@ fn Table.passage(self, at: Size) -> Jump {
 // Returns the longest stretches on which the value stays the same, from left to right. A stretch
 // holds more than one input.
 pub fn Table.flat_stretches(self) -> List<Interval> {
+  claim terminates
+  claim never panics except ["deep recursion"]
   claim @are_stretches(:flat, result)
 
   @stretches(:flat)
@@ -109,6 +114,8 @@ pub fn Table.flat_stretches(self) -> List<Interval> {
 // right. One runs on through a bend or a downward jump. A drop between pieces that don't fall isn't
 // a stretch, so to ask whether the value ever goes down, use `never_falls`.
 pub fn Table.falling_stretches(self) -> List<Interval> {
+  claim terminates
+  claim never panics except ["deep recursion"]
   claim @are_stretches(:falling, result)
 
   @stretches(:falling)
@@ -116,6 +123,8 @@ pub fn Table.falling_stretches(self) -> List<Interval> {
 
 // Whether a greater input never gives a smaller value, either along a piece or across a jump.
 pub fn Table.never_falls(self) -> Bool {
+  claim terminates
+  claim never panics except ["deep recursion"]
   claim result == every a: Rational, b: Rational {
     if a.is_below(b) { not @meaning(b).is_below(@meaning(a)) }
   }

@@ -76,6 +76,8 @@ internal fn Table.constant(take value: Fraction) -> Table {
 }
 
 pub fn Table.value_at(self, x: Fraction) -> Fraction {
+  claim terminates
+  claim never panics except ["deep recursion"]
   claim result.exact() == @meaning(x.exact())
 
   var low: Size = 0, high = @breakpoints.size

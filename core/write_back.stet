@@ -6,6 +6,8 @@ part of tables
 // of those inside the other, if taking the lines in order gives such a formula. Otherwise it's one
 // chain of conditions on x.
 pub fn Table.to_formula(self) -> Formula {
+  claim terminates
+  claim never panics except ["deep recursion", Table.is_table_of]
   claim every x: Rational { result.meaning(x) == @meaning(x) }
 
   if @propose_caps() is some(proposal) and @is_table_of(proposal) { return proposal }
