@@ -77,6 +77,23 @@ test "of several curved products, the first and innermost is reported" {
     and curved.path == [:operand(1), :operand(1), :inner]
 }
 
+test "in a long chain, the first curved condition or value is reported" {
+  // Part 2 * i is the condition of branch i, and the next is its value. The last is the `else`.
+  (first, second) = (each(0..15), each(0..15))
+  parts = List.filled_by(15, at => if at == first or at == second { "x * x" } else { "x" })
+  chain = List.filled_by(7, i => "if 0 * ({parts[2 * i]}) < {i} - x then {parts[2 * i + 1]} else ")
+  at = min(first, second)
+  step: Step = if at == 14 {
+    :otherwise
+  } else if at % 2 == 0 {
+    :condition(at / 2)
+  } else {
+    :value(at / 2)
+  }
+
+  expect table_for(chain.join("") + parts[14]) fails Curved(curved) and curved.path[0] == step
+}
+
 test "a product is accepted if it's straight wherever it's used" {
   expect table_for("if x < 0 then x * max(x, 0) else 1") == table_for("if x < 0 then 0 else 1")
   expect table_for("if x == 3 then x * x else 0") == table_for("if x == 3 then 9 else 0")

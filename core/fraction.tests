@@ -48,5 +48,19 @@ test "text that isn't a number is refused" {
   expect Fraction.parse(text) is none
 }
 
+test "a number has no sign or separator among its digits" {
+  expect Fraction.parse(each("+1", ".+5", ".-5", "1/+2", "1_000", "1.0_0", "1/2/3")) is none
+}
+
+test "a float is the nearest one" (numerator: Small, denominator: SmallPositive) {
+  expect Fraction(numerator, denominator).to_float() == F64(numerator) / F64(denominator)
+}
+
+test "a fraction is too large for a float only if its value is" {
+  huge = "1{"0".repeat(400)}"
+  expect Fraction.parse(huge) is some(fraction) and fraction.to_float() is none
+  expect Fraction.parse("{huge}1/{huge}") is some(fraction) and fraction.to_float() == 10.0
+}
+
 expect Fraction.parse("-.50") == Fraction(-1, 2)
 expect Fraction(1, 4).to_float() == 0.25

@@ -67,3 +67,16 @@ test "text that's nested too deeply is refused" {
 test "any text is read or refused" (text: Text) {
   _ = parse(text) catch _ { return }
 }
+
+test "a token is only read whole" {
+  expect parse(
+    each(
+      "xx",
+      "x1",
+      "ifx < 1 then 1 else 0",
+      "if x < 1 then1 else 0",
+      "if x = 1 then 1 else 0",
+      "if x < = 1 then 1 else 0",
+    )
+  ) fails ParseError(_)
+}
