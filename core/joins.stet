@@ -158,7 +158,7 @@ fn trimmed(take curve: Curve, used: Region) -> Curve {
     }
   }
 
-  root = curve.left.root() else return curve
+  root = curve.left.root() else panic("a curve's lines slope")
   if not curve.stretch.has(root) or used.holds(root) { return curve }
   Curve { ..curve, stretch: Interval { low: curve.stretch.low, high: :open(root) } }
 }

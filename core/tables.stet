@@ -205,6 +205,8 @@ fn Operation.on_values(self, left: Fraction, right: Fraction) -> Fraction {
 }
 
 fn Operation.on_lines(self, left: Line, right: Line) -> Line? {
+  claim (result is none) == (self == :multiply and not left.is_level() and not right.is_level())
+  claim if left.is_level() and right.is_level() { result is some(joined) and joined.is_level() }
   claim every x: Rational {
     if result is some(joined) {
       joined.meaning(x) == @apply(left.meaning(x), right.meaning(x))
@@ -281,6 +283,8 @@ fn combine(left: Table, operation: Operation, right: Table) -> Table fails Curve
       }
     }
 
+    // Without this step, the proof takes several times as long.
+    prove if left.is_stepped() and right.is_stepped() { after.is_level() }
     combined.set_from(Breakpoint { x, value, after })
   }
 
