@@ -73,12 +73,30 @@ which has the `product`, the `path` to it and that `stretch`. For `1 + abs(x * x
 `[:operand(1), :inner]`.
 
 ## Size
-A sum, a maximum or a chain of rising thresholds with 10,000 parts takes under half a second to
-flatten, and one with 100,000 takes a few seconds. A chain of `else if x == …` takes quadratic time,
-about half a second for 1,000. Each level of nesting can double the number of pieces, so limit the
-time that you give to a stranger's formula. `parse` refuses text that's nested more than 1,000
-levels deep. A tree that you build yourself can be some 30,000 deep before the stack runs out, which
-is a panic.
+These times are for `flatten`, measured on one machine. They're for numbers with a few digits, such
+as prices and percentages.
+
+| Formula | 10,000 parts | 100,000 parts |
+|-|-|-|
+| A sum of ramps, or a chain of rising thresholds | 0.2 s | 2 to 3 s |
+| A chain of `else if x == …` | 0.3 s | 3 s |
+| A maximum of lines | 0.4 s | 5 s |
+| A chain of bands with gaps between them | 0.5 s | 6 s |
+
+Some formulas take much longer:
+- **Many different denominators.** Nothing is rounded, so a sum's fractions grow to hundreds of
+  digits. A sum of terms `max(a/b * x - i, 0)`, with a and b drawn from 1 to 999, takes 0.3 s for
+  1,000 terms and 10 s for 10,000.
+- **Many factors, or many levels.** A product of factors that each add a breakpoint takes quadratic
+  time, and so does a nest of formulas that each add one. That's 0.2 to 0.4 s for 1,000, and 20 s
+  for 10,000 factors.
+- **Products that are only straight in their own branch.** Each takes time in proportion to the
+  conditions before and around it. Bands that each have one take 0.4 s for 1,000, and 37 s for 10,000.
+- **Folds.** Each level of nesting can double the number of pieces, so limit the time that you give
+  to a stranger's formula.
+
+`parse` refuses text that's nested more than 1,000 levels deep. A tree that you build yourself can
+be 10,000 deep, in any build. Somewhere beyond that the stack runs out, which is a panic.
 
 ## What's proved
 These hold at every rational input. They say nothing of a call that runs out of memory or stack.

@@ -142,8 +142,9 @@ internal fn Table.set_from(edit self, take point: Breakpoint) {
   if point.after != before or point.value != before.value_at(point.x) { @breakpoints.push(point) }
 }
 
-// A stretch on which both factors of a product slope, and the lines that they follow there.
-internal data Curve { stretch: Interval, left: Line, right: Line }
+// A stretch on which both factors of a product slope, and the lines that they follow there. The
+// boxes keep it small, since each level of a formula has room for one on the stack.
+internal data Curve { stretch: Interval, left: Box<Line>, right: Box<Line> }
 
 // The stretch holds more than one input, but not its ends, and both lines slope.
 internal spec fn Curve.is_proper(self) -> Bool {
@@ -308,5 +309,9 @@ fn curve(take low: Bound, left: Table, i: Size, right: Table, j: Size) -> Curve 
   }
 
   high: Bound = if next_breakpoint(left, i, right, j) is some(x) { :open(x) } else { :unbounded }
-  Curve { stretch: Interval { low, high }, left: left.line_after(i), right: right.line_after(j) }
+  Curve {
+    stretch: Interval { low, high },
+    left: Box.of(left.line_after(i)),
+    right: Box.of(right.line_after(j)),
+  }
 }

@@ -37,3 +37,12 @@ test "a chain of 10,000 single inputs is written back as it was" {
   lookup = List.filled_by(10_000, i => "if x == {i} then {i + 2} else ").join("") + "0"
   expect "{piecewise.flatten(piecewise.parse(lookup)).to_formula()}" == lookup
 }
+
+test "a sum with 200 different denominators stays exact" {
+  set_time_limit(120s)
+  sum = piecewise.parse(List.filled_by(200, i => "max(x / {i + 800} - {i}, 0)").join(" + "))
+  function = piecewise.flatten(sum)
+  x = Fraction(1_000_000)
+  expect function.pieces().size == 201 and function.never_falls()
+  expect function.solve(sum.value_at(x)) == [piecewise.Interval.point(x)]
+}
