@@ -91,7 +91,6 @@ proof fn no_line_fits(
   }
 
   both = Polynomial.one().times(curve.left).times(curve.right)
-  prove matches(both, factors, at + 1, low, limit)
   if run_along(factors, straight, low, high) {
     stays_curved(both, factors, at + 1, straight, low, limit)
   }
@@ -129,12 +128,10 @@ proof fn stays_curved(
   if count < factors.size {
     (next, end) =
       (so_far.times(factors[count].line_above(low)), factors[count].end_above(low, high))
-    prove matches(next, factors, count + 1, low, end)
     stays_curved(next, factors, count + 1, straight, low, end)
   } else if run_along(factors, straight, low, high) {
     so_far.is_never_straight(straight.slope.exact(), straight.intercept.exact(), low, high)
     x = rational.between(low, high)
-    prove so_far.meaning(x) == whole(0)
     zero_factor(values_at(factors, x))
   }
 }

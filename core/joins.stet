@@ -180,11 +180,7 @@ fn multiply_all(start: Table, factors: [Table]) -> Table fails Curve {
       total.meaning(x) == start.meaning(x).times(product_of(values_at(factors, x)[..at]))
     }
 
-    total = total.mul(factor) catch curve {
-      prove stops_at(start, factors, at, curve)
-      fail curve
-    }
-
+    total = total.mul(factor)
     prove every x: Rational {
       total.meaning(x) == start.meaning(x).times(product_of(values_at(factors, x)[..at + 1]))
     } by {

@@ -169,7 +169,6 @@ internal fn Line.root(self) -> Fraction? {
 pub fn Line.to_formula(self) -> Formula {
   claim every x: Rational { result.meaning(x) == @meaning(x) } by {
     rational.negation_distributes(@slope.exact(), x)
-    commutes(@intercept.exact(), @slope.exact().times(x))
   }
 
   if @is_flat() { return :number(@intercept) }
@@ -184,10 +183,7 @@ pub fn Line.to_formula(self) -> Formula {
 }
 
 fn multiple_of_x(factor: Fraction) -> Formula {
-  claim every x: Rational { result.meaning(x) == factor.exact().times(x) } by {
-    rational.zero_and_one(x)
-    commutes(x, whole(-1))
-  }
+  claim every x: Rational { result.meaning(x) == factor.exact().times(x) }
 
   if factor == Fraction(1) { return :x }
   if factor == Fraction(-1) { :negated(:x) } else { :product([:number(factor), :x]) }

@@ -75,7 +75,6 @@ pub fn Table.pieces(self) -> List<Piece> {
 
     prove every x: Rational { x.is_below(point.x.exact()) or low.allows_above(x) }
     before = @line_after(at)
-    prove not is_needless(before, point)
     goes_right = point.after.value_at(point.x) == point.value
     goes_left = not goes_right and before.value_at(point.x) == point.value
     add_piece(edit pieces, Interval { low, high: Bound.at(point.x, goes_left) }, before)

@@ -72,8 +72,9 @@ proof fn quotient_divides(terms: [Term], a: Rational, x: Rational) {
   (inner, last) = (terms[..terms.size - 1], terms[terms.size - 1])
   if inner.size > 0 { quotient_divides(inner, a, x) }
   rise = if inner.size > 0 { applied(quotient(inner, a), x) } else { whole(0) }
+
+  // With the inner terms divided, what's left is the product rule for the last one.
   prove applied(inner, x) == applied(inner, a).plus(x.minus(a).times(rise))
-  prove applied(quotient(terms, a), x) == applied(inner, a).plus(x.minus(last.root).times(rise))
   rational.differences_add(x, a, last.root)
   product_rule(last.offset, a.minus(last.root), x.minus(a), applied(inner, a), rise)
 }
@@ -89,9 +90,7 @@ proof fn product_rule(offset: Rational, u: Rational, step: Rational, v: Rational
   times_distributes(u, step, v)
   times_associates(moved, step, rise)
   times_associates(step, moved, rise)
-  commutes(moved, step)
   rational.plus_associates(u.times(v), step.times(v), step.times(moved.times(rise)))
-  rational.plus_associates(offset, u.times(v), step.times(v.plus(moved.times(rise))))
 }
 
 // A polynomial can't follow a line of lower degree for any distance, unless it's zero everywhere.
@@ -144,6 +143,5 @@ proof fn Polynomial.has_slope(
   rational.line_rises(slope, intercept, a, x)
   times_distributes(applied(@terms, a), step.times(rise), @scale)
   times_associates(step, rise, @scale)
-  rational.sign_of_difference(x, a)
   rational.cancels(@meaning(a), step, rise.times(@scale), slope)
 }

@@ -164,10 +164,8 @@ pub proof fn order_of_sum(a: Rational, b: Rational) {
   claim a.plus(b).order(a) == b.sign()
 
   sign_of_difference(a.plus(b), a)
-  commutes(a, b)
   plus_associates(b, a, a.negated())
   zero_and_one(a)
-  zero_and_one(b)
 }
 
 pub proof fn negation_distributes(a: Rational, b: Rational) {
@@ -187,19 +185,13 @@ pub proof fn times_distributes_left(factor: Rational, a: Rational, b: Rational) 
   claim factor.times(a.plus(b)) == factor.times(a).plus(factor.times(b))
 
   times_distributes(a, b, factor)
-  commutes(factor, a.plus(b))
-  commutes(factor, a)
-  commutes(factor, b)
 }
 
 pub proof fn products_regroup(a: Rational, b: Rational, c: Rational, d: Rational) {
   claim a.times(b).times(c.times(d)) == a.times(c).times(b.times(d))
 
-  times_associates(a, b, c.times(d))
-  times_associates(a, c, b.times(d))
   times_associates(b, c, d)
   times_associates(c, b, d)
-  commutes(b, c)
 }
 
 pub proof fn differences_add(a: Rational, b: Rational, c: Rational) {
@@ -216,8 +208,6 @@ pub proof fn line_rises(slope: Rational, intercept: Rational, a: Rational, b: Ra
 
   difference_adds_back(b, a)
   times_distributes(a, b.minus(a), slope)
-  commutes(slope, a)
-  commutes(slope, b)
   sums_regroup(a.times(slope), b.minus(a).times(slope), intercept, whole(0))
 }
 
@@ -226,8 +216,6 @@ pub proof fn cancels(start: Rational, distance: Rational, a: Rational, b: Ration
   require distance != whole(0), start.plus(distance.times(a)) == start.plus(distance.times(b))
   claim a == b
 
-  commutes(start, distance.times(a))
-  commutes(start, distance.times(b))
   line_rises(distance, start, a, b)
   order_of_sum(distance.times(a).plus(start), b.minus(a).times(distance))
   sign_of_product(b.minus(a), distance)

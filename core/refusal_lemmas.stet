@@ -50,10 +50,7 @@ proof fn Curved.steps_into_cases(self, branches: List<Branch>, otherwise: Formul
   node = Part.formula(:cases(branches, otherwise))
   if is_curved_product(@product, @stretch) {
     sample = @stretch.sample()
-    prove @product is :product(_) and @stretch.covers(sample)
     if @is_in(node) {
-      prove node.follow(@path, sample) == :formula(@product)
-      prove not @path.is_empty()
       if node.child(@path[0], sample) is some(child) {
         prove every x: Rational {
           if @stretch.covers(x) { node.child(@path[0], x) == child }

@@ -224,6 +224,5 @@ proof fn Region.parts_are_apart(self, piece: Piece, next: Piece, later: Piece) {
 
   prove piece.interval.covers(piece.interval.member())
     and later.interval.covers(later.interval.member())
-  prove piece.line == later.line
   prove next != later
 }

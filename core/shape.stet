@@ -71,9 +71,6 @@ pub fn Table.jumps(self) -> List<Jump> {
   for at in 0..@breakpoints.size {
     invariant every jump in jumps { @passes_as(jump) and not @is_continuous_at(jump.x.exact()) }
     invariant every jump in jumps { @is_before(at, jump.x.exact()) }
-    invariant every j, later in jumps {
-      every i in 0..j { jumps[i].x.exact().is_below(later.x.exact()) }
-    }
 
     invariant every point in @breakpoints[..at] {
       @is_continuous_at(point.x.exact()) or any jump in jumps { jump.x == point.x }

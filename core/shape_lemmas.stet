@@ -145,7 +145,6 @@ proof fn Table.gap_keeps(self, trend: Trend, passed: Int) {
     }
   } by {
     if @keeps_between(trend, from, to) and @gap(passed).covers(from) {
-      @follows_gap(passed)
       near = rational.between(from, to.min(@gap(passed).sample_above(from)))
       trend.along(@gap_line(passed), from, near)
       prove trend.relates(@meaning(from), @meaning(near))
@@ -176,7 +175,6 @@ proof fn Table.passes_through(self, trend: Trend, at: Int) {
     }
   } by {
     if @keeps_between(trend, from, to) and from.is_below(x) and not to.is_below(x) {
-      @follows_gap(at)
       @look_up(at, x)
       near = @gap_line(at).near(x, from.max(@gap(at).sample()), @meaning(x))
       nearer = rational.between(near, x)

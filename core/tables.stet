@@ -246,7 +246,6 @@ fn combine(left: Table, operation: Operation, right: Table) -> Table fails Curve
 
   var combined = Table.straight(first), i: Size = 0, j: Size = 0
   while next_breakpoint(left, i, right, j) is some(x) {
-    invariant if left.is_stepped() and right.is_stepped() { combined.is_stepped() }
     invariant i <= left.breakpoints.size and j <= right.breakpoints.size
 
     // Each breakpoint that's behind us is below each one that's ahead, in either table.

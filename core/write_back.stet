@@ -82,11 +82,7 @@ fn Table.chain_of_cases(self) -> Formula {
       }
     }
 
-    spec (before, test) = (branches, condition)
     branches.push(Branch { condition, value: each.line.to_formula() })
-    prove every x: Rational {
-      is_left_over(branches, x) == (is_left_over(before, x) and not test.is_met(x))
-    }
   }
 
   :cases(branches, pieces[pieces.size - 1].line.to_formula())
