@@ -28,5 +28,7 @@
   was taken, and all of it counts there: `and` and `or` don't stop early to skip a curved product.
 - If several products are curved, the first in reading order is reported, and an inner one before
   the one around it.
+- A refusal's stretch needn't be all of the inputs on which the product is curved. It leaves out its
+  ends, and the formula uses the product at every input in it.
 - An empty sum is 0, an empty product is 1, an empty `all_of` holds and an empty `any_of` doesn't.
 - A number prints as a decimal if that's exact, and otherwise as a ratio such as `1/3`.

@@ -91,7 +91,8 @@ Some formulas take much longer:
   time, and so does a nest of formulas that each add one. That's 0.2 to 0.4 s for 1,000, and 20 s
   for 10,000 factors.
 - **Products that are only straight in their own branch.** Each takes time in proportion to the
-  conditions before and around it. Bands that each have one take 0.4 s for 1,000, and 37 s for 10,000.
+  conditions before and around it. Bands that each have one take 0.4 s for 1,000, and 37 s for
+  10,000.
 - **Folds.** Each level of nesting can double the number of pieces, so limit the time that you give
   to a stranger's formula.
 
@@ -99,12 +100,12 @@ Some formulas take much longer:
 be 10,000 deep, in any build. Somewhere beyond that the stack runs out, which is a panic.
 
 ## What's proved
-These hold at every rational input. They say nothing of a call that runs out of memory or stack.
+These hold at every rational input.
 - When `flatten` gives a table, it has the formula's value at every input, including exactly on a
   breakpoint.
-- `flatten` refuses a formula just if it uses a product on a stretch where no line fits any part of
-  that product's graph. The refusal has such a product and stretch, and a path to the product that
-  the formula takes at every input of the stretch.
+- `flatten` refuses a formula exactly when it uses a product on a stretch where that's curved, which
+  means that no line fits the product on any part of the stretch. The refusal has such a product and
+  stretch, and a path to the product that the formula takes at every input of the stretch.
 - Formulas that describe the same function give the same table, if neither is refused (proved.stet).
 - Every input is in exactly one of the `pieces()`, and that piece's line gives the table's value.
   They run from left to right, none is empty, and no one line would do for two neighbors.
@@ -114,17 +115,26 @@ These hold at every rational input. They say nothing of a call that runs out of 
   just below, on and just above it.
 - Each flat or falling stretch holds more than one input, and is flat or falls throughout. They're
   in order, and none is missed, cut short or cut in two.
-- `never_falls()` is true just if no greater input gives a smaller value.
-- `to_formula()` gives the same function. For a line, or caps and floors, that's because the answer
-  is checked on every call. One that fails the check gives way to the chain of conditions.
+- `never_falls()` is true exactly when no greater input gives a smaller value.
+- `to_formula()` gives the same function. The chain of conditions is proved outright. A line, or
+  caps and floors, is checked on every call, and gives way to the chain if it's wrong.
 - Adding, subtracting, multiplying, dividing and comparing fractions are exact.
-- `parse`, `flatten` and a table's methods always end, and don't panic. The one exception is that
-  `to_formula` would panic if its own caps and floors were refused as curved.
+- `parse`, `flatten` and the methods under Tables always end, and don't panic. The one exception is
+  that `to_formula` would panic if `flatten` refused its caps and floors.
+
+The proofs start from a formula's tree, so they don't cover whether text was read as you meant it.
+They measure the code against definitions that it doesn't use: what a formula and each comparison
+mean (core/formula.stet), and what a path means (core/refusal.stet). They rely on the claims of
+Stet's `big` library, and say nothing about time, or a call that runs out of memory or stack.
 
 ## What's only tested
-These are tried on examples, and most on hundreds of random formulas too.
+These are tried on examples.
 - Which product is reported when several are curved.
-- That the formula from `to_formula` is a simple one, and that it never meets that panic.
-- Reading and printing text, and `to_float`.
+- Which piece a breakpoint goes with, when it's on the lines of both.
+- That the formula from `to_formula` is a simple one.
+
+These are tried on hundreds of random inputs too.
+- That `to_formula` never meets its panic.
+- Reading and printing formulas and numbers, and `to_float`.
 
 `Fraction(n, 0)`, and a `:min` or `:max` of an empty list, are checked at run time, and panic.
