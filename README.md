@@ -125,7 +125,7 @@ These hold at every rational input.
 The proofs start from a formula's tree, so they don't cover whether text was read as you meant it.
 They measure the code against definitions that it doesn't use: what a formula and each comparison
 mean (core/formula.stet), and what a path means (core/refusal.stet). They rely on the claims of
-Stet's `big` library, and say nothing about time, or a call that runs out of memory or stack.
+Stet's own libraries, and say nothing about time, or a call that runs out of memory or stack.
 
 ## What's only tested
 These are tried on examples.
