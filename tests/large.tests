@@ -46,3 +46,14 @@ test "a sum with 200 different denominators stays exact" {
   expect function.pieces().size == 201 and function.never_falls()
   expect function.solve(sum.value_at(x)) == [piecewise.Interval.point(x)]
 }
+
+test "a product of 600 rates, each starting at its own threshold, is flattened" {
+  set_time_limit(60s)
+  rates = List.filled_by(600, i => "(if x < {i} then 1 else 1.004167)").join(" * ")
+  grown = piecewise.parse("x * {rates}")
+  function = piecewise.flatten(grown)
+  expect function.pieces().size == 601
+  for x in [-1, 1, 300, 600] {
+    expect function.value_at(Fraction(x)) == grown.value_at(Fraction(x))
+  }
+}
