@@ -57,3 +57,29 @@ test "a product of 600 rates, each starting at its own threshold, is flattened" 
     expect function.value_at(Fraction(x)) == grown.value_at(Fraction(x))
   }
 }
+
+// Working through any of these lists one part at a time would take minutes.
+test "each kind of list is flattened with 20,000 parts that each add a breakpoint" {
+  set_time_limit(60s)
+  (before, part, separator, after) = each(
+    ("", "abs(x - #)", " + ", ""),
+    ("min(", "abs(x - #)", ", ", ")"),
+    ("max(", "# * x - # * #", ", ", ")"),
+    ("", "if x == # then # else", " ", " -1"),
+    ("if ", "x != #", " and ", " then 1 else 0"),
+    ("if ", "x == #", " or ", " then 1 else 0"),
+    ("x * ", "(if x < # then 1 else -1)", " * ", ""),
+    // Each factor slopes, but no two do so together.
+    ("", "min(max(2 * (x - #), -1), 1)", " * ", ""),
+    // Two factors slope together, but only where the product isn't used.
+    ("if x > 0 then min(x, 1) * min(x + 1, 1) * ", "(if x < # then 1 else -1)", " * ", " else 0"),
+  )
+
+  parts = List.filled_by(20_000, i => part.replace("#", "{i}"))
+  formula = piecewise.parse(before + parts.join(separator) + after)
+  function = piecewise.flatten(formula)
+  expect function.breakpoints.size >= 19_999
+  for x in [Fraction(10_000), Fraction(40_001, 4)] {
+    expect function.value_at(x) == formula.value_at(x)
+  }
+}
