@@ -112,6 +112,56 @@ internal fn join_all(how: Join, functions: [Table]) -> Table {
 internal fn product(factors: [Table], used: Scope) -> Table fails Curve {
   claim every x: Rational {
     if succeeds and used.has(x) { result.meaning(x) == product_of(values_at(factors, x)) }
+  }
+
+  claim if fails Curve(found) {
+    used.has_all(found.stretch) and curve_together(factors, found.stretch)
+  }
+
+  product_in_turn(condensed(factors), used)
+}
+
+// Returns fewer factors with the same product, by multiplying neighbors that don't slope together.
+// Halving keeps a long list from taking quadratic time.
+fn condensed(factors: [Table]) -> List<Table> {
+  decreases factors.size
+  claim every x: Rational {
+    product_of(values_at(result, x)) == product_of(values_at(factors, x))
+  }
+
+  if factors.size <= 1 { return copy factors }
+  half = factors.size / 2
+  (first, second) = (condensed(factors[..half]), condensed(factors[half..]))
+  prove every x: Rational {
+    product_of(values_at(first + second, x)) == product_of(values_at(factors, x))
+  } by {
+    product_splits(values_at(factors, x), half)
+    product_splits(values_at(first + second, x), first.size)
+  }
+
+  if first is [left] and second is [right] {
+    return [left.mul(right)] catch _ { first + second }
+  }
+
+  first + second
+}
+
+proof fn product_splits(values: [Rational], at: Int) {
+  require 0 <= at <= values.size
+  decreases values.size
+  claim product_of(values) == product_of(values[..at]).times(product_of(values[at..]))
+
+  if at < values.size {
+    last = values.size - 1
+    product_splits(values[..last], at)
+    rational.times_associates(product_of(values[..at]), product_of(values[at..last]), values[last])
+  }
+}
+
+// Does the same as `product`, one factor at a time.
+fn product_in_turn(factors: [Table], used: Scope) -> Table fails Curve {
+  claim every x: Rational {
+    if succeeds and used.has(x) { result.meaning(x) == product_of(values_at(factors, x)) }
   } by {
     zero_factor(values_at(factors, x))
   }
