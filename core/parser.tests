@@ -80,3 +80,13 @@ test "a token is only read whole" {
     )
   ) fails ParseError(_)
 }
+
+test "text that's nested 600 deep prints as text that's read" {
+  text = each(
+    "{"if x < 1 then ".repeat(600)}x{" else 0".repeat(600)}",
+    "if {"x < 0 or x < 1 and (".repeat(600)}x < 2 or x < 3{")".repeat(600)} then 1 else 0",
+  )
+
+  formula = parse(text)
+  expect parse("{formula}") == formula
+}
