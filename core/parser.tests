@@ -90,3 +90,45 @@ test "text that's nested 600 deep prints as text that's read" {
   formula = parse(text)
   expect parse("{formula}") == formula
 }
+
+// Leaves out each pair of parentheses that makes no difference to what's read.
+fn tersest(take text: Text) -> Text {
+  formula = parse(text)
+  var openings = List<Size>()
+  for at in 0..text.size {
+    if text[at] == '(' { openings.push(at) }
+    if text[at] == ')' and openings.pop() is some(start) {
+      shorter = "{text[..start]} {text[start + 1..at]} {text[at + 1..]}"
+      read_back = parse(shorter) catch _ { continue }
+      if read_back == formula { text = shorter }
+    }
+  }
+
+  text
+}
+
+// Puts the text inside as many levels of a formula, or of a condition, as can be read.
+fn deepest_around(text: Str, is_in_condition: Bool) -> Formula {
+  for levels in reverse 0..100 {
+    inner = if is_in_condition {
+      "if {"not (x < 0 or ".repeat(levels)}0 < ({text}){")".repeat(levels)} then 1 else 0"
+    } else {
+      "{"abs(".repeat(levels)}{text}{")".repeat(levels)}"
+    }
+
+    return parse("{"if 0 < (".repeat(900)}{inner}{") then 1 else 0".repeat(900)}") catch _ {
+      continue
+    }
+  }
+
+  panic("the text is too deep by itself")
+}
+
+test "whatever is read prints as text that's read, even at the limit on nesting" {
+  set_time_limit(120s)
+  is_in_condition = each(false, true)
+  for seed in 0..150 {
+    formula = deepest_around(tersest("{samples.any_formula(seed)}"), is_in_condition)
+    expect parse("{formula}") succeeds
+  }
+}
