@@ -167,8 +167,13 @@ test "a formula is either flattened exactly, or has a curve that's used where it
 }
 
 test "the deepest text that's read can be flattened and printed" {
-  opening = each("abs(", "1 + 2 * -(", "if not 1 < (")
-  closing = if opening.starts_with("if") { ") then 2 else 0" } else { ")" }
+  (opening, closing) = each(
+    ("abs(", ")"),
+    ("1 + 2 * -(", ")"),
+    ("if not 1 < (", ") then 2 else 0"),
+    ("if x < 9 then 1 - 2 * -min(", ") else 0"),
+  )
+
   whole = parse("{opening.repeat(999)}x{closing.repeat(999)}")
   expect flatten(whole).value_at(Fraction(3)) == whole.value_at(Fraction(3))
   expect "{whole}".size > 999

@@ -29,12 +29,20 @@ fn read_formula(edit input: Scanner) -> Formula {
     // allow(deep-input): a test reads, flattens and prints the deepest text that this allows.
     condition = read_condition(edit input)
     expect_keyword(edit input, "then")
-    branches.push(Branch { condition, value: read_formula(edit input) })
+    branches.push(Branch { condition, value: read_branch_value(edit input) })
     expect_keyword(edit input, "else")
   }
 
   last = read_sum(edit input)
   if branches.is_empty() { last } else { :cases(branches, last) }
+}
+
+// An `if` here is one level with or without parentheses, so that printing them adds none.
+fn read_branch_value(edit input: Scanner) -> Formula {
+  claim input.remaining() <= (old input).remaining()
+
+  var ahead = copy input
+  if ahead.eat_keyword("if", word_bytes) { read_formula(edit input) } else { read_sum(edit input) }
 }
 
 fn expect_keyword(edit input: Scanner, keyword: Str) {

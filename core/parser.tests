@@ -27,6 +27,7 @@ test "a formula prints as it was written" {
     "min(max(0.029 * x + 0.3, 1), 25)",
     "1/3 * (x - 1) - (x + abs(-x))",
     "if x < 0 and (x != -1 or not x >= 2) then (if x == 3 then 1 else 2) else if x > 5 then 3 else x",
+    "if x < 0 or x > 1 and x < 2 or (x == 3 or x == 4) then 1 else 0",
   )
 
   expect "{parse(text)}" == text
@@ -58,8 +59,14 @@ test "a mistake is reported where it is" {
 
 test "text that's nested too deeply is refused" {
   expect parse("{"abs(".repeat(999)}x{")".repeat(999)}") succeeds
-  (start, opening) =
-    each(("", "("), ("", "abs("), ("if ", "("), ("", "if 1 < ("), ("", "if x < 1 then "))
+  (start, opening) = each(
+    ("", "("),
+    ("", "abs("),
+    ("if ", "("),
+    ("", "if 1 < ("),
+    ("", "if x < 1 then "),
+    ("", "if x < 1 then ("),
+  )
   expect parse(start + opening.repeat(5000)) fails ParseError(error)
     and error.message == "the formula is nested more than 1000 levels deep"
 }

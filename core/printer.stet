@@ -65,7 +65,7 @@ Condition is Shown {
       :all_of([]) => "0 == 0"
       :any_of([]) => "0 != 0"
       :all_of(parts) => parts.map(part => part.operand_text()).join(" and ")
-      :any_of(parts) => parts.map(part => part.operand_text()).join(" or ")
+      :any_of(parts) => parts.map(part => part.alternative_text()).join(" or ")
       :opposite(inner) => "not {inner.operand_text()}"
     }
   }
@@ -73,4 +73,10 @@ Condition is Shown {
 
 fn Condition.operand_text(self) -> Text {
   if self is :all_of(_) | :any_of(_) { "({self})" } else { "{self}" }
+}
+
+// An `and` binds tighter than an `or`. Parentheses here would add a level, which could take the
+// text past what `parse` reads.
+fn Condition.alternative_text(self) -> Text {
+  if self is :any_of(_) { "({self})" } else { "{self}" }
 }
