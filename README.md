@@ -97,7 +97,8 @@ Some formulas take much longer:
   to a stranger's formula.
 
 `parse` refuses text that's nested more than 1,000 levels deep. A tree that you build yourself can
-be 10,000 deep, in any build. Somewhere beyond that the stack runs out, which is a panic.
+be 10,000 deep, in any build, where a chain of 2 branches counts as 2 levels, one of 4 as 3, one of
+8 as 4, and so on. Somewhere beyond that the stack runs out, which is a panic.
 
 ## What's proved
 These hold at every rational input.

@@ -4,19 +4,22 @@ import piecewise { Branch, Formula, Fraction }
 
 const depth = 10_000
 
-fn main() -> u8 {
+// Each level is a chain, which counts once more for each time that its length doubles.
+fn is_flattened(doublings: Size) -> Bool {
   one = Formula.number(Fraction(1))
+  others = List.filled(2.pow(doublings) - 1, Branch { condition: :all_of([]), value: :x })
   var in_values = Formula.x, in_conditions = Formula.x
-  for _ in 0..depth {
-    in_values = :cases([Branch { condition: :compare(:x, :less, one), value: in_values }], :x)
+  for _ in 0..depth / (1 + doublings) {
+    in_values =
+      :cases([Branch { condition: :compare(:x, :less, one), value: in_values }] + others, :x)
     in_conditions =
-      :cases([Branch { condition: :compare(in_conditions, :less, one), value: :x }], :x)
+      :cases([Branch { condition: :compare(in_conditions, :less, one), value: :x }] + others, :x)
   }
 
   expected = piecewise.flatten(:x)
-  if piecewise.flatten(in_values) == expected and piecewise.flatten(in_conditions) == expected {
-    0
-  } else {
-    1
-  }
+  piecewise.flatten(in_values) == expected and piecewise.flatten(in_conditions) == expected
+}
+
+fn main() -> u8 {
+  if [0, 1, 3, 6].all(doublings => is_flattened(doublings)) { 0 } else { 1 }
 }
