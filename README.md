@@ -120,8 +120,7 @@ These hold at every rational input.
 - `to_formula()` gives the same function. The chain of conditions is proved outright. A line, or
   caps and floors, is checked on every call, and gives way to the chain if it's wrong.
 - Adding, subtracting, multiplying, dividing and comparing fractions are exact.
-- `parse`, `flatten` and the methods under Tables always end, and don't panic. The one exception is
-  that `to_formula` would panic if `flatten` refused its caps and floors.
+- `parse`, `flatten` and the methods under Tables always end, and don't panic.
 
 The proofs start from a formula's tree, so they don't cover whether text was read as you meant it.
 They measure the code against definitions that it doesn't use: what a formula and each comparison
@@ -134,8 +133,7 @@ These are tried on examples.
 - Which piece a breakpoint goes with, when it's on the lines of both.
 - That the formula from `to_formula` is a simple one.
 
-These are tried on hundreds of random inputs too.
-- That `to_formula` never meets its panic.
-- Reading and printing formulas and numbers, and `to_float`.
+Reading and printing formulas and numbers, and `to_float`, are tried on hundreds of random
+inputs too.
 
 `Fraction(n, 0)`, and a `:min` or `:max` of an empty list, are checked at run time, and panic.

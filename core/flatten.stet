@@ -23,6 +23,10 @@ pub fn flatten(root: Formula) -> Table fails Curved {
     if curved.is_true_of(root) { fails }
   }
 
+  claim if root.is_made_of_lines() { succeeds } by {
+    if root.is_made_of_lines() and fails Curved(curved) { curved.is_not_in_lines(root) }
+  }
+
   table_of(root, :everywhere)
 }
 

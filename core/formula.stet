@@ -88,6 +88,18 @@ pub spec fn Condition.is_met(self, x: Rational) -> Bool {
   }
 }
 
+// The formula has no conditions, and each of its products is a number times x.
+internal spec fn Formula.is_made_of_lines(self) -> Bool {
+  match self {
+    :x | :number(_) => true
+    :negated(inner) | :abs(inner) => inner.is_made_of_lines()
+    :sum(parts) => every part in parts { part.is_made_of_lines() }
+    :min(parts) | :max(parts) => every part in parts { part.is_made_of_lines() }
+    :product(factors) => factors is [:number(_), :x]
+    :cases(_, _) => false
+  }
+}
+
 // How many nodes the tree has, which is what shows that a walk through it ends.
 internal spec fn Formula.weight(self) -> Int {
   claim result > 0

@@ -167,6 +167,7 @@ internal fn Line.root(self) -> Fraction? {
 
 // Writes the line without a needless 0 or 1, as in "x - 2" or "5 - 3 * x".
 pub fn Line.to_formula(self) -> Formula {
+  claim result.is_made_of_lines()
   claim every x: Rational { result.meaning(x) == @meaning(x) } by {
     rational.negation_distributes(@slope.exact(), x)
   }
@@ -184,6 +185,7 @@ pub fn Line.to_formula(self) -> Formula {
 
 fn multiple_of_x(factor: Fraction) -> Formula {
   claim every x: Rational { result.meaning(x) == factor.exact().times(x) }
+  claim result.is_made_of_lines()
 
   if factor == Fraction(1) { return :x }
   if factor == Fraction(-1) { :negated(:x) } else { :product([:number(factor), :x]) }

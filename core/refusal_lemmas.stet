@@ -112,3 +112,26 @@ proof fn has_no_table(node: Formula, stretch: Interval, function: Table) {
     }
   }
 }
+
+const zero = Fraction(0)
+
+// A formula that's made of lines is never refused.
+internal proof fn Curved.is_not_in_lines(self, node: Formula) {
+  require node.is_made_of_lines()
+  decreases node.weight()
+  claim not @is_true_of(node)
+
+  match node {
+    :x | :number(_) | :cases(_, _) => {}
+    :negated(inner) | :abs(inner) => @rest().is_not_in_lines(inner)
+    :sum(parts) => prove every part in parts { not @rest().is_true_of(part) } by {
+      @rest().is_not_in_lines(part)
+    }
+    :min(parts) | :max(parts) => prove every part in parts { not @rest().is_true_of(part) } by {
+      @rest().is_not_in_lines(part)
+    }
+    :product(factors) => if factors[0] is :number(slope) {
+      has_no_table(node, @stretch, Table.straight(Line { slope, intercept: zero }))
+    }
+  }
+}

@@ -7,7 +7,7 @@ part of tables
 // chain of conditions on x.
 pub fn Table.to_formula(self) -> Formula {
   claim terminates
-  claim never panics except ["deep recursion", Table.is_table_of]
+  claim never panics except ["deep recursion"]
   claim every x: Rational { result.meaning(x) == @meaning(x) }
 
   if @propose_caps() is some(proposal) and @is_table_of(proposal) { return proposal }
@@ -15,6 +15,8 @@ pub fn Table.to_formula(self) -> Formula {
 }
 
 fn Table.is_table_of(self, proposal: Formula) -> Bool {
+  proved require proposal.is_made_of_lines()
+
   proposed = flatten(proposal) catch _ { panic("a formula made of lines is straight") }
   proposed == self
 }
@@ -23,6 +25,8 @@ fn Table.is_table_of(self, proposal: Formula) -> Bool {
 // change direction twice. The proposal may be wrong, as when there's a jump, or one line cuts
 // another's piece.
 fn Table.propose_caps(self) -> Formula? {
+  claim if result is some(proposal) { proposal.is_made_of_lines() }
+
   lines = List.filled_by(@breakpoints.size + 1, at => @line_after(at).to_formula())
   bends_up = List.filled_by(
     @breakpoints.size,
@@ -37,6 +41,8 @@ fn Table.propose_caps(self) -> Formula? {
 }
 
 fn extreme_of(take operands: Operands, is_max: Bool) -> Formula {
+  claim result.is_made_of_lines() == every operand in old operands { operand.is_made_of_lines() }
+
   if is_max { :max(operands) } else { :min(operands) }
 }
 
