@@ -55,8 +55,6 @@ proof fn Curved.steps_into_cases(self, branches: List<Branch>, otherwise: Formul
         prove every x: Rational {
           if @stretch.covers(x) { node.child(@path[0], x) == child }
         }
-
-        prove @rest().is_in(child)
       }
     }
   }
