@@ -5,7 +5,11 @@
   a stretch of inputs where the formula uses it. So `x * max(x, 0)` is accepted in a branch that
   only negative inputs reach, and `x * x` in a branch that only one input reaches. But
   `x * x - x * x` and `min(x * x, -1)` are refused, although the curve doesn't show in the result.
-  To accept those in general would take irrational breakpoints.
+  To accept those in general would take irrational breakpoints. It also means that parentheses
+  matter: `max(x, 0) * x * min(x, 0)` is accepted, and `max(x, 0) * (x * min(x, 0))` is refused.
+- **Should text like `min(0.03 * x, 2,500)` be refused?** We read it as three operands, so someone
+  who meant a cap of 2500 gets a cap of 2, with no warning. We could refuse a comma that's between a
+  digit and three more, but then `max(0,100)` would need a space.
 - **Is a downward jump a "stretch where the result falls"?** We say that a stretch holds more than
   one input, so a drop between two rising pieces is listed only among the jumps.
 
@@ -31,4 +35,7 @@
 - A refusal's stretch needn't be all of the inputs on which the product is curved. It leaves out its
   ends, and the formula uses the product at every input in it.
 - An empty sum is 0, an empty product is 1, an empty `all_of` holds and an empty `any_of` doesn't.
+- In text, each pair of parentheses is a level of nesting, and so is an `if` that comes straight
+  after `then`. Those in conditions are counted apart from those in formulas. Printing a formula
+  that was read never adds a level.
 - A number prints as a decimal if that's exact, and otherwise as a ratio such as `1/3`.

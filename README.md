@@ -44,7 +44,11 @@ build the tree yourself, as in `:min([:product([:number(Fraction(1, 3)), :x]), :
 | `p and q`, `p or q`, `not p` | `:all_of([p, q])`, `:any_of([p, q])`, `:opposite(p)` |
 
 Put an `if` in parentheses to use it in a sum, a product or a comparison. Write `0 < x and x < 1`,
-since comparisons don't chain. A formula prints as text that `parse` reads.
+since comparisons don't chain. A formula prints as text that `parse` reads, unless it's a tree of
+your own that's nested more deeply than text may be (see Size).
+
+Write numbers without commas. A comma always separates operands, so `min(x, 2,500)` is the least of
+x, 2 and 500.
 
 A `Fraction` has any size. Make one with `Fraction(5)`, `Fraction(1, 3)` or `Fraction.parse("0.25")`.
 It has `add`, `sub`, `mul`, `div`, `compare` and `to_float`.
@@ -72,27 +76,32 @@ product is curved on a stretch of inputs where the formula uses it, `flatten` fa
 which has the `product`, the `path` to it and that `stretch`. For `1 + abs(x * x)`, the path is
 `[:operand(1), :inner]`.
 
+Each product is judged by itself, even if the rest of the formula would hide its curve. So
+`x * x - x * x` and `(x * x) * 0` are refused, while `x * x * 0` is a single product, and is fine.
+
 ## Size
-These times are for `flatten`, measured on one machine. They're for numbers with a few digits, such
-as prices and percentages.
+These times are for `flatten`, and are only a rough guide. They're for numbers that keep to a few
+digits, such as prices and percentages.
 
 | Formula | 10,000 parts | 100,000 parts |
 |-|-|-|
 | A sum of ramps, or a chain of rising thresholds | 0.2 s | 2 to 3 s |
+| A product of factors that each switch sign at a threshold | 0.1 s | 1 s |
 | A chain of `else if x == …` | 0.3 s | 3 s |
 | A maximum of lines | 0.4 s | 5 s |
 | A chain of bands with gaps between them | 0.5 s | 6 s |
 
 Some formulas take much longer:
-- **Many different denominators.** Nothing is rounded, so a sum's fractions grow to hundreds of
-  digits. A sum of terms `max(a/b * x - i, 0)`, with a and b drawn from 1 to 999, takes 0.3 s for
-  1,000 terms and 10 s for 10,000.
-- **Many factors, or many levels.** A product of factors that each add a breakpoint takes quadratic
-  time, and so does a nest of formulas that each add one. That's 0.2 to 0.4 s for 1,000, and 20 s
-  for 10,000 factors.
+- **Long fractions.** Nothing is rounded, so fractions can grow to thousands of digits. A sum of
+  terms `max(a/b * x - i, 0)`, with a and b drawn from 1 to 999, takes 0.3 s for 1,000 terms and
+  10 s for 10,000. A product of rates `(if x < i then 1 else 0.99)` takes 1 s for 1,000 and 16 s for
+  3,000. The table's methods are then slow too, and `to_formula` can take seven times as long.
+- **Many levels.** A nest of formulas that each add a breakpoint takes quadratic time, which is
+  0.2 s for 1,000 and 20 s for 10,000. So build one long `:sum` or `:cases`, and not a nest of them.
 - **Products that are only straight in their own branch.** Each takes time in proportion to the
   conditions before and around it. Bands that each have one take 0.4 s for 1,000, and 37 s for
-  10,000.
+  10,000. It's also quadratic to multiply thousands of factors that slope together outside their
+  branch.
 - **Folds.** Each level of nesting can double the number of pieces, so limit the time that you give
   to a stranger's formula.
 
