@@ -139,3 +139,45 @@ test "whatever is read prints as text that's read, even at the limit on nesting"
     expect parse("{formula}") succeeds
   }
 }
+
+const comma_advice =
+  "write a number without commas, or put a space after a comma that separates operands"
+
+test "a comma between a digit and exactly three more is refused where it is" {
+  (text, line, column) = each(
+    ("min(0.03 * x, 2,500)", 1, 16),
+    ("max(x - 12,570, 0)", 1, 11),
+    ("min(x, 1,000,000)", 1, 9),
+    ("min(x, 2,500.50)", 1, 9),
+    ("min(x, 1,00,000)", 1, 12),
+    ("if x < 1,000 then 1 else 2", 1, 9),
+    ("min(x,\n2,500)", 2, 2),
+    ("max(0,100 - x)", 1, 6),
+    ("2,500", 1, 2),
+  )
+
+  expect parse(text) fails ParseError(error)
+    and (error.message, error.line, error.column) == (comma_advice, line, column)
+}
+
+test "any other comma separates operands" {
+  expect value("min(0.03 * x, 2500)", 100_000) == "2500"
+  expect value("max(0, 100 - x)", 5) == "95"
+  expect value("min(x,500)", 100) == "100"
+  expect value("min(25,0.03*x)", 100) == "3"
+  expect value("max(5,1000)", 100) == "1000"
+  expect value("min(x, 2, 500)", 100) == "2"
+  expect value("min(x, 2 ,500)", 100) == "2"
+  expect value("min(x, 2,5)", 100) == "2"
+}
+
+test "a mistake before a refused comma is the one that's reported" {
+  expect parse("min(y, 2,500)") fails ParseError(error)
+    and (error.message, error.column) == ("expected a number, x, abs, min, max or \"(\"", 5)
+}
+
+test "the minimum of 2 and 500 prints with a space, and is read back" {
+  least = Formula.min([:number(Fraction(2)), :number(Fraction(500))])
+  expect "{least}" == "min(2, 500)"
+  expect parse("{least}") == least
+}
