@@ -181,3 +181,61 @@ test "the minimum of 2 and 500 prints with a space, and is read back" {
   expect "{least}" == "min(2, 500)"
   expect parse("{least}") == least
 }
+
+test "a number with commas between its thousands is refused wherever it stands" (
+  seed: Int,
+  excess: u32,
+) {
+  number = (1000 + Int(excess)).with_commas() + each("", ".50")
+  (leading_digits, _) = number.cut(',')
+  text = "min(x, {samples.any_formula(seed)})".replace(" ", each(" ", "\n"))
+  for at in 0..text.size {
+    if text[at] != 'x' or text[..at].ends_with("ma") { continue }
+    expect parse("{text[..at]}{number}{text[at + 1..]}") fails ParseError(error)
+      and (error.message, error.offset) == (comma_advice, at + leading_digits.size)
+  }
+}
+
+test "the space after a comma matters only between a digit and exactly three more" {
+  ending_in_digit: List<Text> = ["0", "2", "1234", "0.25", "1/3", "x - 12"]
+  starting_with_three: List<Text> = ["000", "500", "500.5", "500*x", "500 + 1", "100/3", "500, 1"]
+  left = each(ending_in_digit + ["x", "(2)", "2 ", "2\n"])
+  right =
+    each(starting_with_three + ["x", "5", "50", "5000", "50000", "5.00", "50.5", "-500", "(500)"])
+
+  spaced = parse("max({left}, {right})")
+  if ending_in_digit.has(left) and starting_with_three.has(right) {
+    expect parse("max({left},{right})") fails ParseError(error) and error.message == comma_advice
+  } else {
+    expect parse("max({left},{right})") == spaced
+  }
+}
+
+test "a refused comma doesn't hide an earlier mistake, even one that's found after it" {
+  text = each(
+    "x y + #",
+    "2x#",
+    "1.2.#",
+    "abs(x, #)",
+    "if x then # else 0",
+    "min(x / 0, #)",
+    "1 / min(x, #)",
+    "{"(".repeat(5000)}#",
+  )
+
+  expect parse(text.replace("#", "2500")) fails ParseError(without_comma)
+    and parse(text.replace("#", "2,500")) fails ParseError(with_comma)
+    and with_comma == without_comma
+}
+
+test "a later mistake doesn't hide a refused comma" {
+  rest = each("", "x)", ".)", "é)", ", y)", ") / 0", ") + 1,000", ", {"(".repeat(5000)}")
+  expect parse("min(x, 2,500{rest}") fails ParseError(error)
+    and (error.message, error.column) == (comma_advice, 9)
+}
+
+test "a list of numbers prints as text that's read as the same list" (first: u16, rest: List<u16>) {
+  numbers = ([first] + rest).map(number => Formula.number(Fraction(number)))
+  formula = each(Formula.min(numbers), Formula.max(numbers))
+  expect parse("{formula}") == formula
+}
