@@ -7,9 +7,6 @@
   `x * x - x * x` and `min(x * x, -1)` are refused, although the curve doesn't show in the result.
   To accept those in general would take irrational breakpoints. It also means that parentheses
   matter: `max(x, 0) * x * min(x, 0)` is accepted, and `max(x, 0) * (x * min(x, 0))` is refused.
-- **Should text like `min(0.03 * x, 2,500)` be refused?** We read it as three operands, so someone
-  who meant a cap of 2500 gets a cap of 2, with no warning. We could refuse a comma that's between a
-  digit and three more, but then `max(0,100)` would need a space.
 - **Is a downward jump a "stretch where the result falls"?** We say that a stretch holds more than
   one input, so a drop between two rising pieces is listed only among the jumps.
 
@@ -17,11 +14,13 @@
 1. The table gives what the formula gives, at every input, including exactly on a breakpoint.
 2. Nothing is rounded, and no number is too large.
 3. Formulas that describe the same function give the same table.
-4. A product that would make a piece curved is refused, with the path that leads to it. Nothing
-   else is refused.
+4. A product that would make a piece curved is refused, with the path that leads to it. `flatten`
+   refuses nothing else.
 5. Solving for a target finds every input that gives it, and no other.
 6. No jump, flat stretch or falling stretch is missed or made up.
 7. The formula that's written back from a table describes the same function.
+8. A number that's written with commas between its thousands is never read as several numbers.
+9. Whatever the package prints for a formula that it read, it reads back.
 
 ## Other rules
 - The inputs are all the rational numbers, so a fee's table covers negative amounts too.
@@ -38,4 +37,6 @@
 - In text, each pair of parentheses is a level of nesting, and so is an `if` that comes straight
   after `then`. Those in conditions are counted apart from those in formulas. Printing a formula
   that was read never adds a level.
+- A division by zero, or by what isn't a number, is a mistake at the start of the divisor. So
+  `x / 0,500` and `1 / min(x, 2,500)` are refused for that, and not for the comma.
 - A number prints as a decimal if that's exact, and otherwise as a ratio such as `1/3`.

@@ -47,8 +47,13 @@ Put an `if` in parentheses to use it in a sum, a product or a comparison. Write 
 since comparisons don't chain. A formula prints as text that `parse` reads, unless it's a tree of
 your own that's nested more deeply than text may be (see Size).
 
-Write numbers without commas. A comma always separates operands, so `min(x, 2,500)` is the least of
-x, 2 and 500.
+Write numbers without commas. `parse` refuses a comma that has a digit directly before it and exactly
+three digits directly after it, wherever it stands, since `min(x, 2,500)` can be meant in two ways.
+Write `2500` for one number, or `2, 500` for two. So `max(0,100)` needs a space too. The error is at
+the first such comma, unless there's a mistake earlier in the text.
+
+Any other comma separates operands, and that includes a decimal comma: `min(x, 2,5)` is the least of
+x, 2 and 5.
 
 A `Fraction` has any size. Make one with `Fraction(5)`, `Fraction(1, 3)` or `Fraction.parse("0.25")`.
 It has `add`, `sub`, `mul`, `div`, `compare` and `to_float`.
@@ -141,8 +146,9 @@ These are tried on examples.
 - Which product is reported when several are curved.
 - Which piece a breakpoint goes with, when it's on the lines of both.
 - That the formula from `to_formula` is a simple one.
+- Which commas separate operands, and which mistake is reported when a text has several.
 
-Reading and printing formulas and numbers, and `to_float`, are tried on hundreds of random
-inputs too.
+Reading and printing formulas and numbers, refusing a number with commas between its thousands, and
+`to_float`, are tried on hundreds of random inputs too.
 
 `Fraction(n, 0)`, and a `:min` or `:max` of an empty list, are checked at run time, and panic.

@@ -8,9 +8,37 @@ import ./fraction { Fraction }
 // list or chain of `else if` counts as one level.
 const max_nesting = 1000
 
+const digits = ascii_set("0123456789")
 const word_bytes = ascii_set_where(c => c.is_letter() or c.is_digit() or c == '_' or c == '.')
 
 pub fn parse(text: Str) -> Formula fails ParseError {
+  comma = find_thousands_comma(text) else return read_whole(text)
+
+  // An earlier mistake comes first, and may only show after the comma, as in "1 / min(x, 2,500)".
+  _ = read_whole(text) catch ParseError(error) {
+    if error.offset < comma { fail error }
+  }
+
+  fail scan.new(text).error_at(
+    comma,
+    "write a number without commas, or put a space after a comma that separates operands",
+  )
+}
+
+// Finds the first comma that's between a digit and exactly three more. "2,500" could be one number
+// or two operands, and a wrong guess would give a wrong table.
+fn find_thousands_comma(text: [u8]) -> Size? {
+  for at, byte in text {
+    if byte == ',' and at > 0 and digits.has(text[at - 1]) {
+      first_digit = at + 1
+      if text.skip(first_digit, digits) - first_digit == 3 { return at }
+    }
+  }
+
+  none
+}
+
+fn read_whole(text: Str) -> Formula {
   var input = scan.new(text)
   whole = read_formula(edit input) catch TooDeep {} {
     fail input.error("the formula is nested more than {max_nesting} levels deep")
