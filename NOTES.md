@@ -1,14 +1,7 @@
 # Notes
 
 ## Open questions
-- **When would a product "make a piece curved"?** We refuse a product if its own graph is curved on
-  a stretch of inputs where the formula uses it. So `x * max(x, 0)` is accepted in a branch that
-  only negative inputs reach, and `x * x` in a branch that only one input reaches. But
-  `x * x - x * x` and `min(x * x, -1)` are refused, although the curve doesn't show in the result.
-  To accept those in general would take irrational breakpoints. It also means that parentheses
-  matter: `max(x, 0) * x * min(x, 0)` is accepted, and `max(x, 0) * (x * min(x, 0))` is refused.
-- **Is a downward jump a "stretch where the result falls"?** We say that a stretch holds more than
-  one input, so a drop between two rising pieces is listed only among the jumps.
+None.
 
 ## Rules that must always hold
 1. The table gives what the formula gives, at every input, including exactly on a breakpoint.
@@ -27,8 +20,15 @@
 - A breakpoint goes with the piece on its right if it's on that line, or else with the one on its
   left. If it's on neither, it's a piece of one input, which is a jump and not a flat stretch.
 - A falling stretch runs on through a bend or a downward jump, and ends at an upward one.
+- A drop between two pieces that don't fall is a jump, and not a falling stretch.
 - The first branch whose condition holds is taken. A condition is used wherever no earlier branch
   was taken, and all of it counts there: `and` and `or` don't stop early to skip a curved product.
+- Each product is judged by itself. A curve that the rest of the formula would hide is still
+  refused, as in `x * x - x * x` and `min(x * x, -1)`. So parentheses matter:
+  `max(x, 0) * x * min(x, 0)` is accepted, and `max(x, 0) * (x * min(x, 0))` is refused.
+- A product is only judged on stretches of inputs where the formula uses it. So `x * max(x, 0)` is
+  accepted in a branch that only negative inputs reach, and `x * x` in one that only one input
+  reaches.
 - If several products are curved, the first in reading order is reported, and an inner one before
   the one around it.
 - A refusal's stretch needn't be all of the inputs on which the product is curved. It leaves out its

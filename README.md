@@ -47,10 +47,10 @@ Put an `if` in parentheses to use it in a sum, a product or a comparison. Write 
 since comparisons don't chain. A formula prints as text that `parse` reads, unless it's a tree of
 your own that's nested more deeply than text may be (see Size).
 
-Write numbers without commas. `parse` refuses a comma that has a digit directly before it and exactly
-three digits directly after it, wherever it stands, since `min(x, 2,500)` can be meant in two ways.
-Write `2500` for one number, or `2, 500` for two. So `max(0,100)` needs a space too. The error is at
-the first such comma, unless there's a mistake earlier in the text.
+Write numbers without commas. `parse` refuses a comma that has a digit directly before it and
+exactly three digits directly after it, wherever it stands, since `min(x, 2,500)` can be meant in
+two ways. Write `2500` for one number, or `2, 500` for two. So `max(0,100)` needs a space too. The
+error is at the first such comma, unless there's a mistake earlier in the text.
 
 Any other comma separates operands, and that includes a decimal comma: `min(x, 2,5)` is the least of
 x, 2 and 5.
