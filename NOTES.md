@@ -14,6 +14,14 @@ None.
 7. The formula that's written back from a table describes the same function.
 8. A number that's written with commas between its thousands is never read as several numbers.
 9. Whatever the package prints for a formula that it read, it reads back.
+10. An input is listed as set back exactly when a smaller one in the range gives more, and as
+    overcharged exactly when a greater one gives less.
+11. A levelled table never falls within the range, and moves no value further than that needs.
+    Outside the range it moves none.
+12. No input in the range goes beyond a least, greatest or worst value, and one that's called
+    reached is reached at just the inputs listed.
+13. A question about a range is refused if the range is empty, and levelling is refused if a single
+    input's loss or excess is endless. Neither is refused for anything else.
 
 ## Other rules
 - The inputs are all the rational numbers, so a fee's table covers negative amounts too.
@@ -39,4 +47,9 @@ None.
   that was read never adds a level.
 - A division by zero, or by what isn't a number, is a mistake at the start of the divisor. So
   `x / 0,500` and `1 / min(x, 2,500)` are refused for that, and not for the comma.
+- A value that's reached at one place and only approached at another is reached.
+- An interval's worst loss or excess is taken over that interval's own inputs. If their losses or
+  excesses are endless, it has no bound, and the list is still given.
+- An empty range is refused as empty, even on a table that couldn't be levelled.
+- Levelling can leave a drop at an end of the range, since the inputs beyond it keep their values.
 - A number prints as a decimal if that's exact, and otherwise as a ratio such as `1/3`.
