@@ -10,6 +10,14 @@ internal fn Bound.at(take x: Fraction, is_closed: Bool) -> Bound {
   if is_closed { :closed(x) } else { :open(x) }
 }
 
+// The input that the bound is at.
+internal fn Bound.input(self) -> Fraction? {
+  match self {
+    :unbounded => none
+    :open(x) | :closed(x) => x
+  }
+}
+
 pub data Interval { low: Bound, high: Bound }
 
 pub spec fn Interval.covers(self, x: Rational) -> Bool {
@@ -157,6 +165,25 @@ pub fn Interval.only_input(self) -> Fraction? {
   claim if result is some(x) { @covers(x.exact()) }
 
   if @low is :closed(x) and @high == @low { x } else { none }
+}
+
+internal fn Interval.is_empty(self) -> Bool {
+  low = @low.input() else return false
+  high = @high.input() else return false
+  low.compare(high) >= 0 and @only_input() is none
+}
+
+// The inputs that are in both intervals. There may be none.
+internal fn Interval.intersection(self, other: Interval) -> Interval {
+  Interval { low: tighter(@low, other.low, 1), high: tighter(@high, other.high, -1) }
+}
+
+// The bound that lets fewer inputs in. `inward` is 1 for two low bounds, and -1 for two high ones.
+fn tighter(first: Bound, second: Bound, inward: Int) -> Bound {
+  a = first.input() else return second
+  b = second.input() else return first
+  order = a.compare(b)
+  if order == inward or (order == 0 and first is :open(_)) { first } else { second }
 }
 
 Interval is Shown {

@@ -13,3 +13,21 @@ test "an interval holds its closed ends, and not its open ones" {
   expect "{interval}" == text
   expect [0, 1, 2, 3, 4].filter(x => interval.has(Fraction(x))).map(x => "{x}").join(" ") == members
 }
+
+// Every interval whose ends are at 1 or 3, or are unbounded.
+fn small_intervals() -> List<Interval> {
+  (one, three) = (Fraction(1), Fraction(3))
+  bounds: List<Bound> = [:unbounded, :open(one), :closed(one), :open(three), :closed(three)]
+  bounds.flat_map(low => bounds.map(high => Interval { low, high }))
+}
+
+test "an interval is empty if it has no input, and an intersection has those that are in both" {
+  inputs = List.filled_by(5, i => Fraction(i))
+  for first in small_intervals() {
+    expect first.is_empty() == not inputs.any(x => first.has(x))
+    for second in small_intervals() {
+      both = first.intersection(second)
+      for x in inputs { expect both.has(x) == (first.has(x) and second.has(x)) }
+    }
+  }
+}

@@ -35,6 +35,20 @@ internal fn Region.everywhere() -> Region {
   Region { indicator: Table.constant(Fraction(1)) }
 }
 
+// The inputs in an interval that isn't empty.
+internal fn Region.within(range: Interval) -> Region {
+  (outside, inside) = (Fraction(0), Fraction(1))
+  var indicator = Table.constant(outside)
+  indicator.follow_from(range.low, Line.flat(inside))
+  match range.high {
+    :unbounded => {}
+    :open(x) => indicator.follow_from(:closed(x), Line.flat(outside))
+    :closed(x) => indicator.follow_from(:open(x), Line.flat(outside))
+  }
+
+  Region { indicator }
+}
+
 // The inputs at which the function's value compares with zero in this way.
 internal fn Region.of(function: Table, comparison: Comparison) -> Region {
   claim every x: Rational {

@@ -3,6 +3,7 @@
 import random { Rng }
 import ./formula { Branch, Comparison, Condition, Formula }
 import ./fraction { Fraction }
+import ./interval { Bound, Interval }
 import ./tables { Table }
 
 // A formula that's sure to be straight.
@@ -17,10 +18,43 @@ pub fn any_formula(seed: Int) -> Formula {
   maker.formula(4)
 }
 
+// A chain of short pieces, with many jumps, ties and single inputs that are off their neighbors'
+// lines.
+pub fn jagged_formula(seed: Int) -> Formula {
+  var maker = Maker { rng: random.new(seed), may_curve: false }
+  var branches = List<Branch>()
+  for threshold in -3..=3 {
+    for comparison in [Comparison.less, Comparison.at_most] {
+      if maker.rng.chance(0.6) { continue }
+      condition = Condition.compare(:x, comparison, :number(Fraction(threshold)))
+      branches.push(Branch { condition, value: maker.line() })
+    }
+  }
+
+  :cases(branches, maker.line())
+}
+
+// A range that isn't empty. Its ends are often on a breakpoint of the formulas above.
+pub fn range(seed: Int) -> Interval {
+  // A formula with the same seed shouldn't get the same numbers.
+  var maker = Maker { rng: random.new(-1 - seed), may_curve: false }
+  (a, b) = (maker.rng.below(15) - 7, maker.rng.below(15) - 7)
+  if a == b { return Interval.point(Fraction(a, 2)) }
+  Interval { low: maker.bound(Fraction(min(a, b), 2)), high: maker.bound(Fraction(max(a, b), 2)) }
+}
+
 type Maker { rng: Rng, may_curve: Bool }
 
 fn Maker.number(edit self) -> Formula {
   :number(Fraction(@rng.below(7) - 3, if @rng.chance(0.8) { 1 } else { 2 + @rng.below(2) }))
+}
+
+fn Maker.line(edit self) -> Formula {
+  :sum([:product([:number(Fraction(@rng.below(3) - 1)), :x]), @number()])
+}
+
+fn Maker.bound(edit self, x: Fraction) -> Bound {
+  if @rng.chance(0.3) { :unbounded } else { Bound.at(x, @rng.chance(0.5)) }
 }
 
 fn Maker.formula(edit self, depth: Int) -> Formula {

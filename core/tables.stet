@@ -1,6 +1,6 @@
 // A function of x that's straight between its breakpoints, and the sums and products of two.
 
-part pieces, shape, shape_lemmas, solve, table_lemmas, uniqueness, write_back
+part pieces, ranges, shape, shape_lemmas, solve, table_lemmas, uniqueness, write_back
 
 import ./flatten { flatten }
 import ./formula { Branch, Condition, Formula, Operands }
@@ -80,6 +80,13 @@ pub fn Table.value_at(self, x: Fraction) -> Fraction {
   claim never panics except ["deep recursion"]
   claim result.exact() == @meaning(x.exact())
 
+  @value_after(@passed_by(x), x)
+}
+
+// How many of the breakpoints are below x.
+fn Table.passed_by(self, x: Fraction) -> Size {
+  claim @has_passed(result, x.exact())
+
   var low: Size = 0, high = @breakpoints.size
   while low < high {
     invariant low == 0 or @breakpoints[low - 1].x.exact().is_below(x.exact())
@@ -89,7 +96,7 @@ pub fn Table.value_at(self, x: Fraction) -> Fraction {
     if @breakpoints[middle].x.compare(x) < 0 { low = middle + 1 } else { high = middle }
   }
 
-  @value_after(low, x)
+  low
 }
 
 // The line that the function follows once this many breakpoints are behind it.
@@ -140,6 +147,15 @@ internal fn Table.set_from(edit self, take point: Breakpoint) {
 
   before = @line_after(@breakpoints.size)
   if point.after != before or point.value != before.value_at(point.x) { @breakpoints.push(point) }
+}
+
+// Makes the function follow a line from this bound onward, and leaves it alone below that.
+internal fn Table.follow_from(edit self, low: Bound, after: Line) {
+  match low {
+    :unbounded => self = Table.straight(after)
+    :open(x) => @set_from(Breakpoint { x, value: @value_at(x), after })
+    :closed(x) => @set_from(Breakpoint { x, value: after.value_at(x), after })
+  }
 }
 
 // A stretch on which both factors of a product slope, and the lines that they follow there. The
