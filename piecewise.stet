@@ -32,11 +32,15 @@ pub type Jump = tables.Jump
 pub type Line = line.Line
 pub type Interval = interval.Interval
 pub type Bound = interval.Bound
+pub type Extreme = tables.Extreme
 
 // Why a formula or a text is refused.
 pub type Curved = flattening.Curved
 pub type Step = flattening.Step
 pub type ParseError = scan.ParseError
+
+// Why a question about a range is refused.
+pub type EmptyRange = tables.EmptyRange
 
 // Returns the formula's table, or fails if it uses a product where that's curved.
 pub fn flatten(whole: Formula) -> Table fails Curved {

@@ -1,7 +1,8 @@
 // A function of x that's straight between its breakpoints, and the sums and products of two.
 
-part pieces, ranges, shape, shape_lemmas, solve, table_lemmas, uniqueness, write_back
+part extremes, pieces, ranges, shape, shape_lemmas, solve, table_lemmas, uniqueness, write_back
 
+import ./direction { Direction }
 import ./flatten { flatten }
 import ./formula { Branch, Condition, Formula, Operands }
 import ./fraction { Fraction }
