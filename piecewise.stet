@@ -41,6 +41,7 @@ pub type ParseError = scan.ParseError
 
 // Why a question about a range is refused.
 pub type EmptyRange = tables.EmptyRange
+pub type Endless = tables.Endless
 
 // Returns the formula's table, or fails if it uses a product where that's curved.
 pub fn flatten(whole: Formula) -> Table fails Curved {

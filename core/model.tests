@@ -38,6 +38,28 @@ pub fn furthest(whole: Formula, function: Table, range: Interval, side: Int) -> 
   (values[0], reached.has(values[0]))
 }
 
+// An input's loss if `side` is 1, or its excess if it's -1. That's 0 if it has none, and none if
+// it's endless.
+pub fn distance(
+  whole: Formula,
+  function: Table,
+  range: Interval,
+  side: Int,
+  x: Fraction,
+) -> Fraction? {
+  others = if side == 1 {
+    Interval { low: range.low, high: :open(x) }
+  } else {
+    Interval { low: :open(x), high: range.high }
+  }
+
+  if not range.has(x) or others.is_empty() { return Fraction(0) }
+
+  (value, _) = try furthest(whole, function, others, side)
+  gap = value.sub(whole.value_at(x)).mul(Fraction(side))
+  if gap.is_negative() { Fraction(0) } else { gap }
+}
+
 // Whether this is the formula's greatest value on the range if `side` is 1, or its least if
 // it's -1.
 pub fn is_extreme(

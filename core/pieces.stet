@@ -110,6 +110,13 @@ fn add_piece(edit pieces: List<Piece>, covered: Interval, followed: Line) {
   pieces.push(Piece { interval: covered, line: followed })
 }
 
+// Returns a table that follows each of the pieces, which run from left to right.
+fn Table.from_pieces(pieces: [Piece]) -> Table {
+  var function = Table.constant(Fraction(0))
+  for piece in pieces { function.follow_from(piece.interval.low, piece.line) }
+  function
+}
+
 // Prints a row for each piece, as in "0 <= x < 10: 2 * x + 1".
 Table is Shown {
   fn text(self) -> Text {

@@ -1,12 +1,22 @@
 // A function of x that's straight between its breakpoints, and the sums and products of two.
 
-part extremes, pieces, ranges, shape, shape_lemmas, solve, table_lemmas, uniqueness, write_back
+part extremes
+part levelling
+part pieces
+part ranges
+part shape
+part shape_lemmas
+part solve
+part table_lemmas
+part uniqueness
+part write_back
 
 import ./direction { Direction }
 import ./flatten { flatten }
 import ./formula { Branch, Condition, Formula, Operands }
 import ./fraction { Fraction }
 import ./interval { Bound, Interval, are_disjoint, are_separate, covering }
+import ./joins { Join, join }
 import ./line { Line }
 import ./rational { Rational, whole }
 import ./region { Region }

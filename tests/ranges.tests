@@ -1,8 +1,16 @@
 // Questions about a range of inputs, asked as another program would.
 
-import piecewise { EmptyRange, Fraction, Interval, Table }
+import piecewise { EmptyRange, Endless, Fraction, Interval, Table }
 
 const fee = "min(max(0.03 * x, 1), 25) - (if x >= 500 then 2 else 0)"
+
+const pay =
+  "x - 0.2 * max(x - 12570, 0) - 0.2 * max(x - 50270, 0) + (if x <= 100000 then 2000 else 0)"
+
+const freight = "if x < 100 then 5 * x else if x < 500 then 4 * x else 3 * x"
+const two_drops = "x - (if x >= 10 then 5 else 0) - (if x >= 12 then 5 else 0)"
+const spike = "if x == 3 then 7 else x"
+const two_slopes = "if x <= 0 then -x else 10 - x"
 
 fn table_for(text: Str) -> Table { piecewise.flatten(piecewise.parse(text)) }
 
@@ -52,6 +60,39 @@ test "an extreme is reached, only approached or has no bound" {
   expect "{table_for(text).greatest(range)}" == greatest
 }
 
+test "take-home pay is levelled up to one flat stretch, with no jump" {
+  levelled = table_for(pay).levelled_up(from(0))
+  expect "{levelled.flat_stretches()}" == "[100000 <= x <= 310000/3]"
+  expect levelled.solve(Fraction(74568)) == levelled.flat_stretches()
+  expect levelled.jumps().is_empty()
+}
+
+test "a table that's levelled down equals that of a formula for the same function" {
+  (text, range, expected) = each(
+    (freight, from(0), "min(5 * x, max(4 * x, 400), max(3 * x, 1500))"),
+    (spike, all_inputs(), "x"),
+    ("abs(x)", all_inputs(), "max(x, 0)"),
+  )
+
+  expect table_for(text).levelled_down(range) == table_for(expected)
+}
+
+test "levelling leaves the inputs outside the range alone" {
+  levelled = table_for(two_drops).levelled_up(from_to(0, 15))
+  expect levelled.value_at(Fraction(15)) == Fraction(10)
+  expect levelled.value_at(Fraction(16)) == Fraction(6)
+}
+
+test "a falling piece is levelled up to a value that it only approaches" {
+  expect table_for(two_slopes).levelled_up(from_to(-1, 1))
+    == table_for("if x < -1 then -x else if x <= 0 then 1 else if x <= 1 then 10 else 10 - x")
+}
+
+test "levelling is refused if a single input's loss or excess is endless" {
+  expect table_for("abs(x)").levelled_up(all_inputs()) fails Endless.loss
+  expect table_for("-abs(x)").levelled_down(from(0)) fails Endless.excess
+}
+
 test "each question refuses an empty range" {
   (function, five) = (table_for(fee), Fraction(5))
   range = each(
@@ -63,8 +104,12 @@ test "each question refuses an empty range" {
 
   expect function.least(range) fails EmptyRange(refusal) and refusal.range == range
   expect function.greatest(range) fails EmptyRange { .. }
+  expect function.levelled_up(range) fails EmptyRange { .. }
+  expect function.levelled_down(range) fails EmptyRange { .. }
 }
 
 test "a refusal says what's wrong" {
   expect "{EmptyRange { range: from_to(6, 5) }}" == "the range 6 <= x <= 5 has no input in it"
+  expect "{Endless.loss}" == "can't level up, since each input's loss is endless"
+  expect "{Endless.excess}" == "can't level down, since each input's excess is endless"
 }
