@@ -33,6 +33,7 @@ pub type Line = line.Line
 pub type Interval = interval.Interval
 pub type Bound = interval.Bound
 pub type Extreme = tables.Extreme
+pub type Cliff = tables.Cliff
 
 // Why a formula or a text is refused.
 pub type Curved = flattening.Curved

@@ -7,10 +7,13 @@ import ./interval { Interval }
 import ./samples
 import ./tables { Extreme, Table }
 
+pub fn ends(range: Interval) -> List<Fraction> {
+  [range.low, range.high].filter_map(end => end.input())
+}
+
 // The function is straight between the corners, which are the breakpoints and the range's ends.
 fn corners(function: Table, range: Interval) -> List<Fraction> {
-  function.breakpoints.map(point => point.x)
-    + [range.low, range.high].filter_map(end => end.input())
+  function.breakpoints.map(point => point.x) + ends(range)
 }
 
 // The greatest value on the range if `side` is 1, or the least if it's -1, and whether it's

@@ -1,5 +1,6 @@
 // A function of x that's straight between its breakpoints, and the sums and products of two.
 
+part cliffs
 part extremes
 part levelling
 part pieces

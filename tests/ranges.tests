@@ -60,6 +60,48 @@ test "an extreme is reached, only approached or has no bound" {
   expect "{table_for(text).greatest(range)}" == greatest
 }
 
+test "a setback is the longest run of inputs that give less than a smaller one does" {
+  (text, range, setbacks) = each(
+    (pay, from(0), "[100000 < x < 310000/3 (worst: 2000, only approached)]"),
+    (fee, from_to(0, 500), "[x == 500 (worst: 2, reached for x == 500)]"),
+    (fee, from_to(500, 500), "[]"),
+    (two_drops, all_inputs(), "[10 <= x < 20 (worst: 8, reached for x == 12)]"),
+    (two_drops, from(10), "[12 <= x < 17 (worst: 5, reached for x == 12)]"),
+    (spike, all_inputs(), "[3 < x < 7 (worst: 4, only approached)]"),
+    ("abs(x)", all_inputs(), "[any x (worst: no bound)]"),
+    ("abs(x)", from(-2), "[-2 < x < 2 (worst: 2, reached for x == 0)]"),
+    (two_slopes, from_to(-1, 1), "[-1 < x <= 1 (worst: 1, reached for x == 0 or x == 1)]"),
+  )
+
+  expect "{table_for(text).setbacks(range)}" == setbacks
+}
+
+test "an equal value isn't a setback, even at a single input between two setbacks" {
+  setbacks = table_for("if x <= 0 or x == 1 then 5 else 4").setbacks(from(0))
+  expect "{setbacks.map(cliff => cliff.interval)}" == "[0 < x < 1, x > 1]"
+}
+
+test "an overcharge is the longest run of inputs that give more than a greater one does" {
+  (text, range, overcharges) = each(
+    (fee, from_to(500, 500), "[]"),
+    (spike, all_inputs(), "[x == 3 (worst: 4, reached for x == 3)]"),
+    ("abs(x)", all_inputs(), "[x < 0 (worst: no bound)]"),
+    ("-abs(x)", from(-2), "[x >= -2 (worst: no bound)]"),
+  )
+
+  expect "{table_for(text).overcharges(range)}" == overcharges
+}
+
+test "each of freight's cliffs has an overcharge below it and a setback above it" {
+  function = table_for(freight)
+  expect function.overcharges(from(0)).map(cliff => "{cliff}")
+    == ["80 < x < 100 (worst: 100, only approached)", "375 < x < 500 (worst: 500, only approached)"]
+  expect function.setbacks(from(0)).map(cliff => "{cliff}") == [
+    "100 <= x < 125 (worst: 100, reached for x == 100)",
+    "500 <= x < 2000/3 (worst: 500, reached for x == 500)",
+  ]
+}
+
 test "take-home pay is levelled up to one flat stretch, with no jump" {
   levelled = table_for(pay).levelled_up(from(0))
   expect "{levelled.flat_stretches()}" == "[100000 <= x <= 310000/3]"
@@ -104,6 +146,8 @@ test "each question refuses an empty range" {
 
   expect function.least(range) fails EmptyRange(refusal) and refusal.range == range
   expect function.greatest(range) fails EmptyRange { .. }
+  expect function.setbacks(range) fails EmptyRange { .. }
+  expect function.overcharges(range) fails EmptyRange { .. }
   expect function.levelled_up(range) fails EmptyRange { .. }
   expect function.levelled_down(range) fails EmptyRange { .. }
 }
