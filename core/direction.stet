@@ -2,9 +2,18 @@
 
 import ./fraction { Fraction }
 import ./interval { Bound, Interval }
+import ./rational { Rational }
 
 // A direction orders both inputs and values.
 internal type Direction = up | down
+
+// Going this way, we come to `first` before `second`.
+internal spec fn Direction.precedes(self, first: Rational, second: Rational) -> Bool {
+  match self {
+    :up => first.is_below(second)
+    :down => second.is_below(first)
+  }
+}
 
 // The value that's further this way. There's no record until a first value has been seen.
 internal fn Direction.further(self, record: Fraction?, take value: Fraction) -> Fraction {

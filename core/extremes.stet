@@ -30,20 +30,83 @@ EmptyRange is Shown {
   fn text(self) -> Text { "the range {@range} has no input in it" }
 }
 
+// Some input in the range gives more than the level, if the direction is up, or less if it's down.
+internal spec fn Table.goes_past(
+  self,
+  range: Interval,
+  direction: Direction,
+  level: Rational,
+) -> Bool {
+  opaque
+  any x: Rational { range.covers(x) and direction.precedes(level, @meaning(x)) }
+}
+
+// The range goes past every level that's short of the limit, and past no other.
+internal spec fn Table.has_limit(
+  self,
+  range: Interval,
+  direction: Direction,
+  limit: Fraction?,
+) -> Bool {
+  every level: Rational {
+    @goes_past(range, direction, level) == is_short_of(direction, level, limit)
+  }
+}
+
+// Every level is short of a limit that's none.
+internal spec fn is_short_of(direction: Direction, level: Rational, limit: Fraction?) -> Bool {
+  if limit is some(value) { direction.precedes(level, value.exact()) } else { true }
+}
+
+internal spec fn Table.has_extreme(
+  self,
+  range: Interval,
+  direction: Direction,
+  extreme: Extreme,
+) -> Bool {
+  opaque
+  match extreme {
+    :reached(value, inputs) => @has_limit(range, direction, value)
+      and @gives_at(range, value.exact(), inputs)
+      and inputs.size > 0
+    :approached(value) => @has_limit(range, direction, value) and every x: Rational {
+      if range.covers(x) { @meaning(x) != value.exact() }
+    }
+    :unbounded => @has_limit(range, direction, none)
+  }
+}
+
 // Returns the least value that the inputs in the range reach or approach.
 pub fn Table.least(self, range: Interval) -> Extreme fails EmptyRange {
+  claim terminates
+  claim never panics except ["deep recursion"]
+  claim fails == not range.is_inhabited()
+  claim if succeeds { @has_extreme(range, :down, result) }
+
   if range.is_empty() { fail EmptyRange { range } }
   @extreme(range, :down)
 }
 
 // Returns the greatest value that the inputs in the range reach or approach.
 pub fn Table.greatest(self, range: Interval) -> Extreme fails EmptyRange {
+  claim terminates
+  claim never panics except ["deep recursion"]
+  claim fails == not range.is_inhabited()
+  claim if succeeds { @has_extreme(range, :up, result) }
+
   if range.is_empty() { fail EmptyRange { range } }
   @extreme(range, :up)
 }
 
 fn Table.extreme(self, range: Interval, direction: Direction) -> Extreme {
+  proved require range.is_inhabited()
+  claim @has_extreme(range, direction, result)
+
   section = @section(range)
+  prove every level: Rational {
+    section.goes_past(range, direction, level) == @goes_past(range, direction, level)
+  }
+
   value = section.limit(range, direction) else return :unbounded
   inputs = section.solve_within(range, value)
   if inputs.is_empty() { :approached(value) } else { :reached(value, inputs) }
@@ -51,8 +114,17 @@ fn Table.extreme(self, range: Interval, direction: Direction) -> Extreme {
 
 // The furthest value that the range reaches or approaches, or none if there's no bound.
 fn Table.limit(self, range: Interval, direction: Direction) -> Fraction? {
+  proved require range.is_inhabited()
+  claim @has_limit(range, direction, result)
+
+  pieces = @pieces_within(range)
+  proof @goes_past_in_a_piece(pieces, range, direction)
+  prove range.covers(range.member())
   var record: Fraction? = none
-  for piece in @pieces_within(range) {
+  for at, piece in pieces {
+    invariant (record is none) == (at == 0)
+    invariant is_record_of(pieces[..at], direction, record)
+
     record = direction.further(record, try piece.limit(direction))
   }
 
@@ -61,6 +133,13 @@ fn Table.limit(self, range: Interval, direction: Direction) -> Fraction? {
 
 // The same for one piece.
 fn Piece.limit(self, direction: Direction) -> Fraction? {
+  proved require @interval.is_inhabited()
+  claim every level: Rational {
+    @goes_past(direction, level) == is_short_of(direction, level, result)
+  } by {
+    @has_limit(direction, level)
+  }
+
   if @line.is_flat() { return @line.intercept }
   end = if @line.slope.is_negative() {
     direction.start_of(@interval)

@@ -168,6 +168,8 @@ pub fn Interval.only_input(self) -> Fraction? {
 }
 
 internal fn Interval.is_empty(self) -> Bool {
+  claim result == not @is_inhabited()
+
   low = @low.input() else return false
   high = @high.input() else return false
   low.compare(high) >= 0 and @only_input() is none
@@ -175,6 +177,8 @@ internal fn Interval.is_empty(self) -> Bool {
 
 // The inputs that are in both intervals. There may be none.
 internal fn Interval.intersection(self, other: Interval) -> Interval {
+  claim every x: Rational { result.covers(x) == (@covers(x) and other.covers(x)) }
+
   Interval { low: tighter(@low, other.low, 1), high: tighter(@high, other.high, -1) }
 }
 

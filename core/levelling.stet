@@ -46,6 +46,8 @@ fn Table.levelled(self, range: Interval, direction: Direction) -> Table? {
 // furthest value that was reached or approached up to its start. An input is then levelled to its
 // piece's mark, or keeps its own value if that's further.
 fn marks_along(pieces: [Piece], direction: Direction) -> List<Piece>? {
+  proved require every each in pieces { each.interval.is_inhabited() }
+
   var marks = List<Piece>(), record: Fraction? = none
   for piece in pieces {
     marks.push(Piece { interval: piece.interval, line: try piece.mark(direction, record) })

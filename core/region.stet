@@ -35,8 +35,10 @@ internal fn Region.everywhere() -> Region {
   Region { indicator: Table.constant(Fraction(1)) }
 }
 
-// The inputs in an interval that isn't empty.
+// The inputs in an interval.
 internal fn Region.within(range: Interval) -> Region {
+  claim every x: Rational { result.has(x) == range.covers(x) }
+
   (outside, inside) = (Fraction(0), Fraction(1))
   var indicator = Table.constant(outside)
   indicator.follow_from(range.low, Line.flat(inside))

@@ -1,6 +1,7 @@
 // A function of x that's straight between its breakpoints, and the sums and products of two.
 
 part cliffs
+part extreme_lemmas
 part extremes
 part levelling
 part pieces
@@ -163,6 +164,11 @@ internal fn Table.set_from(edit self, take point: Breakpoint) {
 
 // Makes the function follow a line from this bound onward, and leaves it alone below that.
 internal fn Table.follow_from(edit self, low: Bound, after: Line) {
+  claim if (old self).is_stepped() and after.is_level() { @is_stepped() }
+  claim every x: Rational {
+    @meaning(x) == if low.allows_above(x) { after.meaning(x) } else { (old self).meaning(x) }
+  }
+
   match low {
     :unbounded => self = Table.straight(after)
     :open(x) => @set_from(Breakpoint { x, value: @value_at(x), after })
