@@ -26,6 +26,8 @@ pub fn Table.overcharges(self, range: Interval) -> List<Cliff> fails EmptyRange 
 
 // An input's loss or excess is how far levelling moves it. If one is endless, they all are.
 fn Table.cliffs(self, range: Interval, direction: Direction) -> List<Cliff> {
+  proved require range.is_inhabited()
+
   levelled = @levelled(range, direction) else return [Cliff { interval: range, worst: :unbounded }]
   distance = match direction {
     :up => levelled.add(@neg())

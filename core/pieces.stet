@@ -112,8 +112,16 @@ fn add_piece(edit pieces: List<Piece>, covered: Interval, followed: Line) {
 
 // Returns a table that follows each of the pieces, which run from left to right.
 fn Table.from_pieces(pieces: [Piece]) -> Table {
+  proved require are_left_to_right(pieces)
+  claim every each in pieces { result.follows(each.line, each.interval) }
+
   var function = Table.constant(Fraction(0))
-  for piece in pieces { function.follow_from(piece.interval.low, piece.line) }
+  for at, piece in pieces {
+    invariant every done in 0..at { function.follows(pieces[done].line, pieces[done].interval) }
+
+    function.follow_from(piece.interval.low, piece.line)
+  }
+
   function
 }
 

@@ -4,6 +4,7 @@ part cliffs
 part extreme_lemmas
 part extremes
 part levelling
+part levelling_lemmas
 part pieces
 part ranges
 part shape
