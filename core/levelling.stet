@@ -153,7 +153,6 @@ fn Table.levelled(self, range: Interval, direction: Direction) -> Table? {
     }
   }
 
-  prove every each in marks { mark.follows(each.line, each.interval) }
   prove every x: Rational, level: Rational {
     if range.covers(x) {
       @goes_past_by(range, direction, x, level) == direction.precedes(level, further.meaning(x))
@@ -188,6 +187,8 @@ fn Table.marks(self, range: Interval, direction: Direction) -> List<Piece>? {
     invariant marks.size == at
       and every done in 0..at { marks[done].interval == pieces[done].interval }
     invariant every each in marks { @has_mark(range, direction, each) }
+
+    // The record is the furthest that the pieces behind us went.
     invariant is_record_of(pieces[..at], direction, record)
 
     proof @mark_is_right(pieces, range, direction, at, record)

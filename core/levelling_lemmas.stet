@@ -128,12 +128,7 @@ proof fn Table.mark_is_right(
     }
   }
 
-  prove at == 0 or direction.start_of(piece.interval) is not :unbounded by {
-    if at > 0 {
-      prove pieces[0].interval.precedes(piece.interval)
-        or piece.interval.precedes(pieces[0].interval)
-    }
-  }
+  prove at == 0 or direction.start_of(piece.interval) is not :unbounded
 
   if piece.mark(direction, record) is some(mark) {
     prove every x: Rational, level: Rational {
@@ -151,9 +146,7 @@ proof fn Table.mark_is_right(
     } by {
       member = piece.interval.member()
       early = if direction.precedes(x, member) { x } else { member }
-      @goes_past_by_pieces(pieces, range, direction, at, early, level)
       piece.goes_furthest_by(direction, early, level)
-      prove @goes_past_by(range, direction, early, level)
     }
   }
 }
@@ -170,11 +163,8 @@ proof fn Table.levelling_is_best(self, range: Interval, direction: Direction, le
     if range.covers(a) and range.covers(b) and direction.precedes(a, b) {
       not direction.precedes(levelled.meaning(b), levelled.meaning(a))
     }
-  } by {
-    prove not @goes_past_by(range, direction, a, levelled.meaning(b))
   }
 
-  prove @is_repaired_by(range, direction, levelled)
   prove every other: Table, x: Rational {
     if @is_repaired_by(range, direction, other) and range.covers(x) {
       not direction.precedes(other.meaning(x), levelled.meaning(x))

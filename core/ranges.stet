@@ -58,12 +58,6 @@ fn Table.pieces_within(self, range: Interval) -> List<Piece> {
     }
 
     invariant every x: Rational {
-      every each in within {
-        if each.interval.covers(x) { range.covers(x) }
-      }
-    }
-
-    invariant every x: Rational {
       every done in 0..at {
         if range.covers(x) and pieces[done].interval.covers(x) {
           any each in within { each.interval.covers(x) }
