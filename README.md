@@ -2,7 +2,8 @@
 
 Flattens a formula in one variable, made of minimums, maximums, absolute values, conditions, sums
 and multiples, into an exact table of straight pieces. The table shows where the formula jumps,
-stays flat or falls, finds the inputs that give a value, and can be written back as a simple formula.
+stays flat or falls, finds the inputs that give a value, and can be written back as a simple
+formula. It also shows how far a cliff reaches, and can level it.
 
 Add it to a project with `stet add DIR you/piecewise`, where DIR is this folder.
 
@@ -75,6 +76,62 @@ It has `add`, `sub`, `mul`, `div`, `compare` and `to_float`.
 
 An `Interval` has a `low` and a `high`, each of which is `:open(x)`, `:closed(x)` or `:unbounded`.
 
+## Cliffs
+Here take-home pay drops by 2000 once earnings pass 100000. The example finds who loses by that, and
+takes the cliff out.
+
+```stet
+import you/piecewise { Fraction, Interval }
+
+fn main() {
+  after_tax = "x - 0.2 * max(x - 12570, 0) - 0.2 * max(x - 50270, 0)"
+  pay = piecewise.flatten(piecewise.parse("{after_tax} + (if x <= 100000 then 2000 else 0)"))
+  earnings = Interval { low: :closed(Fraction(0)), high: :unbounded }
+  Console.print("{pay.setbacks(earnings)}")
+  Console.print("{pay.levelled_up(earnings)}")
+}
+```
+
+```text
+[100000 < x < 310000/3 (worst: 2000, only approached)]
+x < 12570: x + 2000
+12570 <= x < 50270: 0.8 * x + 4514
+50270 <= x < 100000: 0.6 * x + 14568
+100000 <= x < 310000/3: 74568
+x >= 310000/3: 0.6 * x + 12568
+```
+
+Each of these calls takes a range, which is any `Interval`, even `Interval.point(x)`. Inputs outside
+it are never compared with those inside. If it has no input in it, the call fails with `EmptyRange`.
+
+| Call | What it returns |
+|-|-|
+| `least(range)`, `greatest(range)` | The least or the greatest value, as an `Extreme` |
+| `setbacks(range)` | The longest intervals of inputs that are set back, each with its worst loss |
+| `overcharges(range)` | The longest intervals of inputs that are overcharged, each with its worst excess |
+| `levelled_up(range)` | The table with its loss added to each input that's set back |
+| `levelled_down(range)` | The table with its excess taken off each input that's overcharged |
+
+An input is *set back* if a smaller one gives a greater value. Its *loss* is how far it is below the
+greatest value that the smaller inputs reach or approach. An input is *overcharged* if a greater one
+gives a smaller value. Its *excess* is how far it is above the least value that the greater inputs
+reach or approach. A falling piece counts as much as a jump does, and so does a single input that's
+off its neighbors' line.
+
+Both lists run from left to right. Each item is a `Cliff`, which has an `interval` and its `worst`.
+That's an `Extreme` too, and there are three kinds:
+
+| `Extreme` | What it means |
+|-|-|
+| `:reached(value, inputs)` | The inputs are all those that give the value, as points and intervals |
+| `:approached(value)` | Inputs come as close to the value as you like, and none gives it |
+| `:unbounded` | There's no bound |
+
+A levelled table is an ordinary table, and has the old values outside the range. Levelling fails
+with `Endless` if no value would do. That's `Endless.loss` if the range has no low end and the
+table's first piece falls, as for `abs(x)` on all inputs. It's `Endless.excess` if the range has no
+high end and the last piece falls.
+
 ## Curved products
 A product's factors can be any formulas, so `x * (if x < 100 then 0.02 else 0.01)` is fine. If the
 product is curved on a stretch of inputs where the formula uses it, `flatten` fails with `Curved`,
@@ -110,6 +167,9 @@ Some formulas take much longer:
 - **Folds.** Each level of nesting can double the number of pieces, so limit the time that you give
   to a stranger's formula.
 
+On a table with 50,000 cliffs, and numbers of a few digits, each call under Cliffs takes less than a
+second.
+
 `parse` refuses text that's nested more than 1,000 levels deep. A tree that you build yourself can
 be 10,000 deep, in any build, where a chain of 2 branches counts as 2 levels, one of 4 as 3, one of
 8 as 4, and so on. Somewhere beyond that the stack runs out, which is a panic.
@@ -133,19 +193,36 @@ These hold at every rational input.
 - `never_falls()` is true exactly when no greater input gives a smaller value.
 - `to_formula()` gives the same function. The chain of conditions is proved outright. A line, or
   caps and floors, is checked on every call, and gives way to the chain if it's wrong.
+- No input in the range goes beyond the `least` or the `greatest` value. One that's called reached
+  is reached, at just the inputs listed. One that's called approached is given by no input, and some
+  input goes past any level that's short of it. With no bound, some input goes past any level at
+  all.
+- An input is in one of the `setbacks` exactly when a smaller one in the range gives more, and in
+  one of the `overcharges` exactly when a greater one gives less. Each worst is the greatest of its
+  interval's losses or excesses, in the sense above, and has no bound if those are endless.
+- The cliffs, and the inputs that reach a value, run from left to right. No interval is empty, and
+  no two could be joined.
+- Levelling up gives each input in the range the greatest value that's reached or approached from
+  the range's start up to that input. Levelling down gives it the least from there to the range's
+  end. Other inputs keep their values. The result never falls within the range, and no table that
+  does that by only raising values, or only lowering them, moves any value less.
+- The calls under Cliffs fail with `EmptyRange` exactly when the range is empty. Levelling fails
+  with `Endless` exactly when some input's loss or excess is endless, and nothing else is refused.
 - Adding, subtracting, multiplying, dividing and comparing fractions are exact.
-- `parse`, `flatten` and the methods under Tables always end, and don't panic.
+- `parse`, `flatten` and the methods under Tables and Cliffs always end, and don't panic.
 
 The proofs start from a formula's tree, so they don't cover whether text was read as you meant it.
 They measure the code against definitions that it doesn't use: what a formula and each comparison
-mean (core/formula.stet), and what a path means (core/refusal.stet). They rely on the claims of
-Stet's own libraries, and say nothing about time, or a call that runs out of memory or stack.
+mean (core/formula.stet), what a path means (core/refusal.stet), and what an extreme, a loss and an
+excess are (core/extremes.stet, levelling.stet and cliffs.stet). They rely on the claims of Stet's
+own libraries, and say nothing about time, or a call that runs out of memory or stack.
 
 ## What's only tested
 These are tried on examples.
 - Which product is reported when several are curved.
 - Which piece a breakpoint goes with, when it's on the lines of both.
 - That the formula from `to_formula` is a simple one.
+- How an `Extreme`, a `Cliff`, and a refusal of a range or of levelling, are printed.
 - Which commas separate operands, and which mistake is reported when a text has several.
 
 Reading and printing formulas and numbers, refusing a number with commas between its thousands, and
