@@ -1,7 +1,10 @@
 # Notes
 
 ## Open questions
-None.
+- Is it all right that a compact text keeps the space in `min(x,2, 500)`? The ticket takes out the
+  space after each comma between operands, and leaves reading as it is. But `parse` refuses
+  `min(x,2,500)`, and a person could take it for a cap of 2500. So rule 9 wins, and the space stays
+  after just those commas that `parse` would refuse without it.
 
 ## Rules that must always hold
 1. The table gives what the formula gives, at every input, including exactly on a breakpoint.
@@ -13,7 +16,7 @@ None.
 6. No jump, flat stretch or falling stretch is missed or made up.
 7. The formula that's written back from a table describes the same function.
 8. A number that's written with commas between its thousands is never read as several numbers.
-9. Whatever the package prints for a formula that it read, it reads back.
+9. Whatever the package prints for a formula that it read, usual or compact, it reads back.
 10. An input is listed as set back exactly when a smaller one in the range gives more, and as
     overcharged exactly when a greater one gives less.
 11. A levelled table never falls within the range, and moves no value further than that needs.
@@ -22,6 +25,8 @@ None.
     reached is reached at just the inputs listed.
 13. A question about a range is refused if the range is empty, and levelling is refused if a single
     input's loss or excess is endless. Neither is refused for anything else.
+14. A formula's compact text differs from its usual text only by having fewer spaces, or is the same.
+15. A word such as `else` never runs into what's beside it.
 
 ## Other rules
 - The inputs are all the rational numbers, so a fee's table covers negative amounts too.
@@ -53,3 +58,5 @@ None.
 - An empty range is refused as empty, even on a table that couldn't be levelled.
 - Levelling can leave a drop at an end of the range, since the inputs beyond it keep their values.
 - A number prints as a decimal if that's exact, and otherwise as a ratio such as `1/3`.
+- In a compact text, a space that's after a comma and before `if` stays, since it's beside a word:
+  `min(x, if x<1 then 2 else 3)`.
