@@ -1,6 +1,7 @@
 // Reads a formula from text, such as "if x < 100 then 2 else min(0.03 * x, 25)".
 
 import scan { ParseError, Scanner }
+import ./commas { could_group_thousands }
 import ./formula { Branch, Comparison, Condition, Formula, Operands }
 import ./fraction { Fraction }
 
@@ -8,7 +9,6 @@ import ./fraction { Fraction }
 // list or chain of `else if` counts as one level.
 const max_nesting = 1000
 
-const digits = ascii_set("0123456789")
 const word_bytes = ascii_set_where(c => c.is_letter() or c.is_digit() or c == '_' or c == '.')
 
 pub fn parse(text: Str) -> Formula fails ParseError {
@@ -25,14 +25,10 @@ pub fn parse(text: Str) -> Formula fails ParseError {
   )
 }
 
-// Finds the first comma that's between a digit and exactly three more. "2,500" could be one number
-// or two operands, and a wrong guess would give a wrong table.
+// Finds the first comma that can be meant in two ways. A wrong guess would give a wrong table.
 fn find_thousands_comma(text: [u8]) -> Size? {
   for at, byte in text {
-    if byte == ',' and at > 0 and digits.has(text[at - 1]) {
-      first_digit = at + 1
-      if text.skip(first_digit, digits) - first_digit == 3 { return at }
-    }
+    if byte == ',' and could_group_thousands(text[..at], text[at + 1..]) { return at }
   }
 
   none
