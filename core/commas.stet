@@ -1,4 +1,4 @@
-// The one kind of comma that can be meant in two ways. Reading refuses it.
+// The one kind of comma that can be meant in two ways. Reading refuses it, and printing avoids it.
 
 const digits = ascii_set("0123456789")
 

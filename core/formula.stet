@@ -4,6 +4,7 @@ part printer
 
 import ./fraction { Fraction }
 import ./rational { Rational, greatest_of, least_of, product_of, sum_of }
+import ./spacing
 
 pub type Formula =
   | x
