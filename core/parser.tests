@@ -137,6 +137,7 @@ test "whatever is read prints as text that's read, even at the limit on nesting"
   for seed in 0..150 {
     formula = deepest_around(tersest("{samples.any_formula(seed)}"), is_in_condition)
     expect parse("{formula}") succeeds
+    expect parse(formula.compact_text()) succeeds
   }
 }
 
