@@ -31,7 +31,11 @@ Formula is Shown {
 
 // The usual text with fewer spaces, as in "if x<0 then 0 else min(0.03*x,25)". A comma keeps its
 // space where `parse` needs one, as in "min(x,2, 500)".
-pub fn Formula.compact_text(self) -> Text { spacing.compacted(@text()) }
+pub fn Formula.compact_text(self) -> Text {
+  claim spacing.only_lacks_spare_spaces(result.bytes, @text().bytes, @text().size)
+
+  spacing.compacted(@text())
+}
 
 fn sum_text(terms: [Formula]) -> Text {
   first = terms.first() else return "0"
