@@ -59,6 +59,24 @@ x, 2 and 5.
 A `Fraction` has any size. Make one with `Fraction(5)`, `Fraction(1, 3)` or `Fraction.parse("0.25")`.
 It has `add`, `sub`, `mul`, `div`, `compare` and `to_float`.
 
+## Compact text
+Any formula has a `compact_text()`, for somewhere narrow.
+
+```stet
+formula = piecewise.parse("min(max(0.03 * x, 1), 25) - (if x >= 500 then 2 else 0)")
+Console.print("{formula}")
+Console.print(formula.compact_text())
+```
+
+```text
+min(max(0.03 * x, 1), 25) - (if x >= 500 then 2 else 0)
+min(max(0.03*x,1),25)-(if x>=500 then 2 else 0)
+```
+
+It's the usual text without the spaces beside `+`, `-`, `*` and comparisons, or after commas. The
+spaces beside `if`, `then`, `else`, `and`, `or` and `not` stay. So does one after a comma that
+`parse` would refuse without it, as in `max(0, 100-x)`, so both forms are read as the same formula.
+
 ## Tables
 `flatten(formula)` returns a `Table`. Its lists all run from left to right.
 
@@ -208,14 +226,18 @@ These hold at every rational input.
   does that by only raising values, or only lowering them, moves any value less.
 - The calls under Cliffs fail with `EmptyRange` exactly when the range is empty. Levelling fails
   with `Endless` exactly when some input's loss or excess is endless, and nothing else is refused.
+- A formula's compact text is its usual text with nothing but spaces taken out, and none of those
+  from beside `if`, `then`, `else`, `and`, `or` or `not`. That the usual text sets those words
+  apart, which other spaces go, and that the compact text reads back, are only tested.
 - Adding, subtracting, multiplying, dividing and comparing fractions are exact.
 - `parse`, `flatten` and the methods under Tables and Cliffs always end, and don't panic.
 
 The proofs start from a formula's tree, so they don't cover whether text was read as you meant it.
 They measure the code against definitions that it doesn't use: what a formula and each comparison
-mean (core/formula.stet), what a path means (core/refusal.stet), and what an extreme, a loss and an
-excess are (core/extremes.stet, levelling.stet and cliffs.stet). They rely on the claims of Stet's
-own libraries, and say nothing about time, or a call that runs out of memory or stack.
+mean (core/formula.stet), what a path means (core/refusal.stet), what an extreme, a loss and an
+excess are (core/extremes.stet, levelling.stet and cliffs.stet), and which spaces are beside a word
+(core/spacing.stet). They rely on the claims of Stet's own libraries, and say nothing about time, or
+a call that runs out of memory or stack.
 
 ## What's only tested
 These are tried on examples.
@@ -225,7 +247,7 @@ These are tried on examples.
 - How an `Extreme`, a `Cliff`, and a refusal of a range or of levelling, are printed.
 - Which commas separate operands, and which mistake is reported when a text has several.
 
-Reading and printing formulas and numbers, refusing a number with commas between its thousands, and
-`to_float`, are tried on hundreds of random inputs too.
+Reading and printing formulas and numbers, the compact text, refusing a number with commas between
+its thousands, and `to_float`, are tried on hundreds of random inputs too.
 
 `Fraction(n, 0)`, and a `:min` or `:max` of an empty list, are checked at run time, and panic.

@@ -18,6 +18,12 @@ test "a formula is built as a tree" {
     == piecewise.flatten(piecewise.parse("if x > 15 then 5 else x / 3"))
 }
 
+test "a formula is printed in both forms" {
+  formula = piecewise.parse("min(max(0.03 * x, 1), 25) - (if x >= 500 then 2 else 0)")
+  expect "{formula}" == "min(max(0.03 * x, 1), 25) - (if x >= 500 then 2 else 0)"
+  expect formula.compact_text() == "min(max(0.03*x,1),25)-(if x>=500 then 2 else 0)"
+}
+
 test "a cliff in take-home pay is found and levelled" {
   after_tax = "x - 0.2 * max(x - 12570, 0) - 0.2 * max(x - 50270, 0)"
   pay = piecewise.flatten(piecewise.parse("{after_tax} + (if x <= 100000 then 2000 else 0)"))
