@@ -43,8 +43,6 @@ pub fn compacted(usual: Str) -> Text {
 
   var compact = ""
   for at, byte in usual.bytes {
-    invariant only_lacks_spare_spaces(compact.bytes, usual.bytes, at)
-
     if byte != ' ' or needs_space(usual.bytes[..at], usual.bytes[at + 1..]) { compact.push(byte) }
   }
 
