@@ -193,12 +193,13 @@ be 10,000 deep, in any build, where a chain of 2 branches counts as 2 levels, on
 8 as 4, and so on. Somewhere beyond that the stack runs out, which is a panic.
 
 ## What's proved
-These hold at every rational input.
+These hold at every rational input. They start from a formula's tree, and end at the values that a
+call returns. Reading text as you meant it, and printing an answer, are only tested.
 - When `flatten` gives a table, it has the formula's value at every input, including exactly on a
   breakpoint.
-- `flatten` refuses a formula exactly when it uses a product on a stretch where that's curved, which
-  means that no line fits the product on any part of the stretch. The refusal has such a product and
-  stretch, and a path to the product that the formula takes at every input of the stretch.
+- `flatten` refuses a formula exactly when it uses a product on a stretch where that product is
+  curved. Curved means that no line fits it on any part of the stretch. The refusal gives such a
+  product, its stretch and the path to it.
 - Formulas that describe the same function give the same table, if neither is refused (proved.stet).
 - Every input is in exactly one of the `pieces()`, and that piece's line gives the table's value.
   They run from left to right, none is empty, and no one line would do for two neighbors.
@@ -211,43 +212,46 @@ These hold at every rational input.
 - `never_falls()` is true exactly when no greater input gives a smaller value.
 - `to_formula()` gives the same function. The chain of conditions is proved outright. A line, or
   caps and floors, is checked on every call, and gives way to the chain if it's wrong.
-- No input in the range goes beyond the `least` or the `greatest` value. One that's called reached
-  is reached, at just the inputs listed. One that's called approached is given by no input, and some
-  input goes past any level that's short of it. With no bound, some input goes past any level at
-  all.
+- No input in the range gives less than the `least` value, or more than the `greatest`. A reached
+  value is given by just the inputs listed. An approached one is given by none, though they come as
+  close to it as you like. With no bound, the values go past any number.
 - An input is in one of the `setbacks` exactly when a smaller one in the range gives more, and in
-  one of the `overcharges` exactly when a greater one gives less. Each worst is the greatest of its
-  interval's losses or excesses, in the sense above, and has no bound if those are endless.
+  one of the `overcharges` exactly when a greater one gives less. A cliff's `worst` is the greatest
+  loss or excess in its interval, and is rightly called reached, approached or unbounded.
 - The cliffs, and the inputs that reach a value, run from left to right. No interval is empty, and
   no two could be joined.
 - Levelling up gives each input in the range the greatest value that's reached or approached from
   the range's start up to that input. Levelling down gives it the least from there to the range's
-  end. Other inputs keep their values. The result never falls within the range, and no table that
-  does that by only raising values, or only lowering them, moves any value less.
-- The calls under Cliffs fail with `EmptyRange` exactly when the range is empty. Levelling fails
-  with `Endless` exactly when some input's loss or excess is endless, and nothing else is refused.
-- A formula's compact text is its usual text with nothing but spaces taken out, and none of those
-  from beside `if`, `then`, `else`, `and`, `or` or `not`. That the usual text sets those words
-  apart, which other spaces go, and that the compact text reads back, are only tested.
+  end. Other inputs keep their values.
+- A levelled table never falls within the range. Levelling up only raises values, levelling down
+  only lowers them, and neither moves a value further than it must to stop the falls.
+- The calls under Cliffs fail with `EmptyRange` exactly when the range is empty. Levelling up fails
+  with `Endless` exactly when some input's loss is endless, and levelling down when some input's
+  excess is. Nothing else is refused.
+- Making a compact text takes nothing but spaces out of the usual text. It never takes one from
+  beside `if`, `then`, `else`, `and`, `or` or `not`.
 - Adding, subtracting, multiplying, dividing and comparing fractions are exact.
-- `parse`, `flatten` and the methods under Tables and Cliffs always end, and don't panic.
+- `parse`, `flatten` and the methods under Tables and Cliffs always end. They don't panic, unless
+  memory or the stack runs out (see Size).
 
-The proofs start from a formula's tree, so they don't cover whether text was read as you meant it.
-They measure the code against definitions that it doesn't use: what a formula and each comparison
-mean (core/formula.stet), what a path means (core/refusal.stet), what an extreme, a loss and an
-excess are (core/extremes.stet, levelling.stet and cliffs.stet), and which spaces are beside a word
-(core/spacing.stet). They rely on the claims of Stet's own libraries, and say nothing about time, or
-a call that runs out of memory or stack.
+The proofs measure the code against definitions that it doesn't use: what a formula and each
+comparison mean (core/formula.stet), what a path means (core/refusal.stet), what an extreme, a loss
+and an excess are (core/extremes.stet, levelling.stet and cliffs.stet), and which spaces are beside
+a word (core/spacing.stet). They rely on the claims of Stet's own libraries, and say nothing about
+how long a call takes.
 
 ## What's only tested
 These are tried on examples.
 - Which product is reported when several are curved.
 - Which piece a breakpoint goes with, when it's on the lines of both.
 - That the formula from `to_formula` is a simple one.
-- How an `Extreme`, a `Cliff`, and a refusal of a range or of levelling, are printed.
+- How tables, intervals, jumps, extremes, cliffs and refusals are printed.
 - Which commas separate operands, and which mistake is reported when a text has several.
 
-Reading and printing formulas and numbers, the compact text, refusing a number with commas between
-its thousands, and `to_float`, are tried on hundreds of random inputs too.
+These are tried on hundreds of random inputs too.
+- Reading and printing formulas and numbers, and `to_float`.
+- That a number with commas between its thousands is refused.
+- That a compact text loses every space that it should, has no word that runs into its neighbor, and
+  reads back.
 
 `Fraction(n, 0)`, and a `:min` or `:max` of an empty list, are checked at run time, and panic.
