@@ -17,3 +17,55 @@ test "text at the limit is read, and one more level is refused" {
 test "levels of conditions are counted apart from levels of formulas" {
   expect piecewise.parse(nest("if (0 < (", "x", ")) then 1 else 0", 600)) succeeds
 }
+
+// Ways to wrap a formula. By NOTES.md, a level of formulas begins at each `^`, and a level of
+// conditions at each `~`.
+table Layer     | opening: Str                      | closing: Str {
+  parentheses   | "(^"                              | ")"
+  absolute      | "1 - 2 * -abs(^ "                 | ")"
+  first_operand | "min(^"                           | ", 1)"
+  last_operand  | "max(^x, 1, "                     | ")"
+  branch        | "if x < 1 then (^"                | ") else 0"
+  inner_if      | "if x < 1 then^ if x < 2 then (^" | ") else 1 else 0"
+  otherwise     | "if x < 1 then 1 else (^"         | ")"
+  compared      | "if x < 1 then 1 else if (^"      | ") < 1 then 2 else 0"
+  denied        | "if not (~0 < (^"                 | ")) then 1 else 0"
+  grouped       | "if x < 0 or (~x < 1 and (~ (~(^" | ") < 2))) then 1 else 0"
+}
+
+type Layers = List<Layer> where it.size > 0
+
+// Returns `x` in this many layers, which are taken in turn, with the marks still in.
+fn marked_nest(layers: Layers, count: Size) -> Text {
+  used = List.filled_by(count, at => layers[at % layers.size])
+  used.map(layer => layer.opening).join("")
+    + "x"
+    + used.reversed().map(layer => layer.closing).join("")
+}
+
+fn unmarked(marked: Str) -> Text { marked.replace("^", "").replace("~", "") }
+
+// Where the first level beyond the limit begins, in the text without its marks.
+fn first_excess(marked: Str, limit: Int) -> Int? {
+  var formulas = 0, conditions = 0
+  for at, byte in marked.bytes {
+    if byte == '^' { formulas += 1 } else if byte == '~' { conditions += 1 }
+    if max(formulas, conditions) > limit { return at + 1 - formulas - conditions }
+  }
+
+  none
+}
+
+test "any nest is refused just where it passes the limit, and is read if it doesn't" (
+  layers: Layers,
+) {
+  limit = 1000
+  counts = List.filled_by(limit + 2, count => count)
+  most =
+    counts.partition_point(count => first_excess(marked_nest(layers, count), limit) is none) - 1
+  expect piecewise.parse(unmarked(marked_nest(layers, most))) succeeds
+
+  marked = marked_nest(layers, most + 1)
+  expect piecewise.parse(unmarked(marked)) fails ParseError(error)
+    and (error.message, some(error.offset)) == (too_deep(limit), first_excess(marked, limit))
+}
