@@ -47,9 +47,11 @@
 - A refusal's stretch needn't be all of the inputs on which the product is curved. It leaves out its
   ends, and the formula uses the product at every input in it.
 - An empty sum is 0, an empty product is 1, an empty `all_of` holds and an empty `any_of` doesn't.
-- In text, each pair of parentheses is a level of nesting, and so is an `if` that comes straight
-  after `then`. Those in conditions are counted apart from those in formulas. Printing a formula
-  that was read never adds a level.
+- Text has two depths, and each may reach the limit by itself. A level of conditions is a pair of
+  parentheses around a condition. A level of formulas is any other pair, even inside a condition, or
+  an `if` that comes straight after `then`. Nothing else is a level, so `if x < 1 then 1 else 2` has
+  none. Printing a formula that was read never adds a level.
+- Text that's too deep is refused just after the `(` or the `then` that begins one level too many.
 - A division by zero, or by what isn't a number, is a mistake at the start of the divisor. So
   `x / 0,500` and `1 / min(x, 2,500)` are refused for that, and not for the comma.
 - A value that's reached at one place and only approached at another is reached.
