@@ -31,14 +31,61 @@ fn comparisons(levels: Size) -> Text {
   nest("if x < 0 or x < 5 and not 1 + 2 * -min(x, ", "x", ") < 1 then 1 else 2", levels)
 }
 
+data Wrong { start: Text, found: Text, expected: Text }
+
 fn check(text: Str, expected: Str) {
   found = outcome(text)
-  if found != expected {
-    panic("{text.first_bytes(100)}… gave {found}, and not {expected}")
-  }
+  if found != expected { fail Wrong { start: text.first_bytes(100), found, expected } }
 }
 
+// The deepest tree that text can make. Between one level and the next it has every operator that
+// needs no parentheses, and it reaches the limit in both formulas and conditions. Each of its
+// chains has these other branches.
+fn tallest(inner: Str, before: Str, after: Str) -> Text {
+  opening = "{before}if x < 0 or x < 5 and not (x < 0 or x < 5 and not 1 - 2 * -min(x, "
+  nest(opening, inner, ") < 1) then 1 else {after}2", 100)
+}
+
+fn check_tallest(before: Str, after: Str) {
+  check(tallest("x", before, after), "x < 0: 1\nx >= 0: 2")
+  check(tallest("x * x", before, after), "curved")
+}
+
+// What can lead further into a formula. No two of them, however often repeated, may cause a panic.
+const fragments: List<Text> = [
+  "(",
+  "abs(",
+  "min(x, ",
+  "-",
+  "x + ",
+  "x * ",
+  "1 / ",
+  "if ",
+  "not ",
+  "x < ",
+  "x < 1 and ",
+  "x < 1 or ",
+  "if x < 1 then ",
+  "if x < 1 then 1 else ",
+]
+
 fn main() {
+  // A chain is one level however long it is, so its length mustn't take stack.
+  many_branches = "if x == 9 then 2 else ".repeat(255)
+  check_tallest(many_branches, "")
+  check_tallest("", many_branches)
+  check_tallest("", "")
+
+  for start in ["", "if "] {
+    for first in fragments {
+      for second in fragments {
+        _ = piecewise.parse(start + (first + second).repeat(3000) + "x") catch ParseError(_) {
+          continue
+        }
+      }
+    }
+  }
+
   check(parentheses(5000), "too deep at 1:102")
   check(parentheses(999), "too deep at 1:102")
   check(parentheses(101), "too deep at 1:102")
