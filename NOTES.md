@@ -16,7 +16,8 @@
 6. No jump, flat stretch or falling stretch is missed or made up.
 7. The formula that's written back from a table describes the same function.
 8. A number that's written with commas between its thousands is never read as several numbers.
-9. Whatever the package prints for a formula that it read, usual or compact, it reads back.
+9. Whatever the package prints for a formula that it read, usual or compact, it reads back under the
+   same limit on nesting.
 10. An input is listed as set back exactly when a smaller one in the range gives more, and as
     overcharged exactly when a greater one gives less.
 11. A levelled table never falls within the range, and moves no value further than that needs.
@@ -27,6 +28,8 @@
     input's loss or excess is endless. Neither is refused for anything else.
 14. A formula's compact text differs from its usual text only by having fewer spaces, or is the same.
 15. A word such as `else` never runs into what's beside it.
+16. By default, any text is read or refused, in every build, and never causes a panic. What's read
+    can be flattened, or refused as curved, and printed in both forms.
 
 ## Other rules
 - The inputs are all the rational numbers, so a fee's table covers negative amounts too.

@@ -188,7 +188,12 @@ Some formulas take much longer:
 On a table with 50,000 cliffs, and numbers of a few digits, each call under Cliffs takes less than a
 second.
 
-`parse` refuses text that's nested more than 1,000 levels deep. A tree that you build yourself can
+`parse` reads text that's nested up to 100 levels deep, and refuses deeper text. Each pair of
+parentheses is a level, and NOTES.md has the exact count. Whatever it reads can be flattened, or
+refused as curved, and printed in both forms, in every build. A native program can choose any limit
+from 1 to 1,000, as in `parse(text, max_nesting: 1000)`. Elsewhere, keep to 100 or less.
+
+A tree that you build yourself can
 be 10,000 deep, in any build, where a chain of 2 branches counts as 2 levels, one of 4 as 3, one of
 8 as 4, and so on. Somewhere beyond that the stack runs out, which is a panic.
 
@@ -254,4 +259,5 @@ These are tried on hundreds of random inputs too.
 - That a compact text loses every space that it should, has no word that runs into its neighbor, and
   reads back.
 
-`Fraction(n, 0)`, and a `:min` or `:max` of an empty list, are checked at run time, and panic.
+`Fraction(n, 0)`, a `:min` or `:max` of an empty list, and a `max_nesting` that isn't from 1 to 1,000
+are checked at run time, and panic.

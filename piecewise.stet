@@ -24,6 +24,9 @@ pub type Branch = formula.Branch
 pub type Condition = formula.Condition
 pub type Comparison = formula.Comparison
 
+// How deeply `parse` lets text be nested, from 1 to 1,000 levels.
+pub type NestingLimit = parser.NestingLimit
+
 // A table, and what its methods return.
 pub type Table = tables.Table
 pub type Breakpoint = tables.Breakpoint
@@ -71,9 +74,12 @@ pub fn flatten(whole: Formula) -> Table fails Curved {
 }
 
 // Reads a formula from text, such as "if x < 100 then 2 else min(0.03 * x, 25)".
-pub fn parse(text: Str) -> Formula fails ParseError {
+// It refuses text that's nested more than `max_nesting` levels deep. A limit above the default, of
+// 100, is only safe in a native program.
+pub fn parse(text: Str, max_nesting: NestingLimit = parser.default_max_nesting) -> Formula
+    fails ParseError {
   claim terminates
   claim never panics except ["deep recursion"]
 
-  parser.parse(text)
+  parser.parse(text, max_nesting)
 }

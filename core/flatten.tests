@@ -172,9 +172,10 @@ test "the deepest text that's read can be flattened and printed" {
     ("1 + 2 * -(", ")"),
     ("if not 1 < (", ") then 2 else 0"),
     ("if x < 9 then 1 - 2 * -min(", ") else 0"),
+    ("if x < 0 or x < 5 and not (x < 0 or x < 5 and not 1 - 2 * -min(x, ", ") < 1) then 1 else 2"),
   )
 
-  whole = parse("{opening.repeat(999)}x{closing.repeat(999)}")
+  whole = parse("{opening.repeat(1000)}x{closing.repeat(1000)}", 1000)
   expect flatten(whole).value_at(Fraction(3)) == whole.value_at(Fraction(3))
   expect "{whole}".size > 999
 }

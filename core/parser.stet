@@ -5,9 +5,10 @@ import ./commas { could_group_thousands }
 import ./formula { Branch, Comparison, Condition, Formula, Operands }
 import ./fraction { Fraction }
 
-// Deeper text is refused, since the stack could overflow in reading or flattening it. A long sum,
-// list or chain of `else if` counts as one level.
-const max_nesting = 1000
+// Deeper text is refused, since the stack could overflow in reading, flattening or printing it. The
+// default fits in every build, and the greatest limit in a native program.
+pub type NestingLimit = Int where 1 <= it <= 1000
+pub const default_max_nesting = 100
 
 // How many more levels may begin here. Those of formulas and of conditions are counted apart.
 type Room { formulas: Size, conditions: Size }
@@ -27,11 +28,12 @@ fn Room.in_condition(self) -> Room fails TooDeep {
 
 const word_bytes = ascii_set_where(c => c.is_letter() or c.is_digit() or c == '_' or c == '.')
 
-pub fn parse(text: Str) -> Formula fails ParseError {
-  comma = find_thousands_comma(text) else return read_whole(text)
+pub fn parse(text: Str, max_nesting: NestingLimit = default_max_nesting) -> Formula
+    fails ParseError {
+  comma = find_thousands_comma(text) else return read_whole(text, max_nesting)
 
   // An earlier mistake comes first, and may only show after the comma, as in "1 / min(x, 2,500)".
-  _ = read_whole(text) catch ParseError(error) {
+  _ = read_whole(text, max_nesting) catch ParseError(error) {
     if error.offset < comma { fail error }
   }
 
@@ -50,7 +52,7 @@ fn find_thousands_comma(text: [u8]) -> Size? {
   none
 }
 
-fn read_whole(text: Str) -> Formula {
+fn read_whole(text: Str, max_nesting: NestingLimit) -> Formula {
   var input = scan.new(text)
   room = Room { formulas: max_nesting, conditions: max_nesting }
   whole = read_formula(edit input, room) catch TooDeep {} {

@@ -58,7 +58,7 @@ test "a mistake is reported where it is" {
 }
 
 test "text that's nested too deeply is refused" {
-  expect parse("{"abs(".repeat(999)}x{")".repeat(999)}") succeeds
+  expect parse("{"abs(".repeat(999)}x{")".repeat(999)}", 1000) succeeds
   (start, opening) = each(
     ("", "("),
     ("", "abs("),
@@ -67,8 +67,9 @@ test "text that's nested too deeply is refused" {
     ("", "if x < 1 then "),
     ("", "if x < 1 then ("),
   )
-  expect parse(start + opening.repeat(5000)) fails ParseError(error)
-    and error.message == "the formula is nested more than 1000 levels deep"
+  limit = each(1, 100, 1000)
+  expect parse(start + opening.repeat(5000), limit) fails ParseError(error)
+    and error.message == "the formula is nested more than {limit} levels deep"
 }
 
 test "any text is read or refused" (text: Text) {
@@ -94,8 +95,8 @@ test "text that's nested 600 deep prints as text that's read" {
     "if {"x < 0 or x < 1 and (".repeat(600)}x < 2 or x < 3{")".repeat(600)} then 1 else 0",
   )
 
-  formula = parse(text)
-  expect parse("{formula}") == formula
+  formula = parse(text, 1000)
+  expect parse("{formula}", 1000) == formula
 }
 
 // Leaves out each pair of parentheses that makes no difference to what's read.
@@ -115,17 +116,15 @@ fn tersest(take text: Text) -> Text {
 }
 
 // Puts the text inside as many levels of a formula, or of a condition, as can be read.
-fn deepest_around(text: Str, is_in_condition: Bool) -> Formula {
-  for levels in reverse 0..100 {
+fn deepest_around(text: Str, is_in_condition: Bool, limit: NestingLimit) -> Formula {
+  for levels in reverse 0..=limit {
     inner = if is_in_condition {
       "if {"not (x < 0 or ".repeat(levels)}0 < ({text}){")".repeat(levels)} then 1 else 0"
     } else {
       "{"abs(".repeat(levels)}{text}{")".repeat(levels)}"
     }
 
-    return parse("{"if 0 < (".repeat(900)}{inner}{") then 1 else 0".repeat(900)}") catch _ {
-      continue
-    }
+    return parse(inner, limit) catch _ { continue }
   }
 
   panic("the text is too deep by itself")
@@ -133,11 +132,11 @@ fn deepest_around(text: Str, is_in_condition: Bool) -> Formula {
 
 test "whatever is read prints as text that's read, even at the limit on nesting" {
   set_time_limit(120s)
-  is_in_condition = each(false, true)
+  (is_in_condition, limit) = (each(false, true), each(20, 100, 1000))
   for seed in 0..150 {
-    formula = deepest_around(tersest("{samples.any_formula(seed)}"), is_in_condition)
-    expect parse("{formula}") succeeds
-    expect parse(formula.compact_text()) succeeds
+    formula = deepest_around(tersest("{samples.any_formula(seed)}"), is_in_condition, limit)
+    expect parse("{formula}", limit) succeeds
+    expect parse(formula.compact_text(), limit) succeeds
   }
 }
 

@@ -92,7 +92,7 @@ fn main() {
   check(parentheses(100), "any x: x")
   check(condition(101), "too deep at 1:105")
   check(condition(100), "x < 1: 1\nx >= 1: 2")
-  check(branches(102), "too deep at 1:1428")
+  check(branches(102), "too deep at 1:1414")
   check(branches(101), "x < 1: x\nx >= 1: 2")
   check(comparisons(300), "too deep at 1:4240")
   check(comparisons(100), "x <= 0: 1\nx > 0: 2")
