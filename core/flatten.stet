@@ -2,6 +2,7 @@
 
 part refusal, refusal_lemmas
 
+import ./chain { Chain }
 import ./formula { Branch, Condition, Formula }
 import ./fraction { Fraction }
 import ./interval { Interval }
@@ -156,64 +157,32 @@ fn table_of_cases(branches: [Branch], otherwise: Formula, used: Scope) -> Table 
     if curved.is_in_cases(branches, otherwise) and used.has_all(curved.stretch) { fails }
   }
 
-  if branches.is_empty() { return table_under(:otherwise, otherwise, used) }
-  chain = chain_of(branches, 0, branches.size, used)
-  chain.or_else(table_under(:otherwise, otherwise, used.narrowed(chain.unmet)))
-}
-
-// Some branches in a row. `unmet` is where none of their conditions holds. `value` is 0 there, and
-// elsewhere it's the value of the first branch whose condition does.
-data Chain { value: Table, unmet: Region }
-
-fn Chain.or_else(self, rest: Table) -> Table {
-  claim every x: Rational {
-    result.meaning(x)
-      == @value.meaning(x).plus(if @unmet.has(x) { rest.meaning(x) } else { whole(0) })
-  }
-
-  @value.add(@unmet.restrict(rest))
-}
-
-// Flattens the branches in `from..to`. Halving keeps a long chain from taking quadratic time.
-fn chain_of(branches: [Branch], from: Size, to: Size, used: Scope) -> Chain fails Curved {
-  require from < to <= branches.size
-  decreases (branches.sum(branch => branch.weight()), 2, to - from)
-  claim every x: Rational {
-    if succeeds and used.has(x) {
-      result.unmet.has(x) == skips(branches, from, to, x)
-        and (if result.unmet.has(x) { result.value.meaning(x) == whole(0) })
+  // This is a loop so that a long chain takes no more stack than a short one.
+  var chain = Chain()
+  for at, branch in branches {
+    invariant every x: Rational {
+      if used.has(x) { (chain.taken(x) is none) == skips(branches, 0, at, x) }
     }
-  }
 
-  claim if fails Curved(curved) {
-    curved.is_in_chain(branches, from, to) and used.has_all(curved.stretch)
-  }
-
-  claim every curved: Curved {
-    if curved.is_in_chain(branches, from, to) and used.has_all(curved.stretch) { fails }
-  }
-
-  claim every x: Rational {
-    every at in from..to {
-      if succeeds
-          and used.has(x)
-          and skips(branches, from, at, x)
-          and branches[at].condition.is_met(x) {
-        result.value.meaning(x) == branches[at].value.meaning(x)
+    invariant every x: Rational {
+      every done in 0..at {
+        if used.has(x) and skips(branches, 0, done, x) and branches[done].condition.is_met(x) {
+          chain.taken(x) == branches[done].value.meaning(x)
+        }
       }
     }
+
+    invariant every curved: Curved {
+      not (curved.is_in_chain(branches, 0, at) and used.has_all(curved.stretch))
+    }
+
+    reached = used.past(chain)
+    holds = region_under(:condition(at), branch.condition, reached)
+    value = table_under(:value(at), branch.value, reached.narrowed(holds))
+    chain.add(holds, value)
   }
 
-  if to - from == 1 {
-    holds = region_under(:condition(from), branches[from].condition, used)
-    value = table_under(:value(from), branches[from].value, used.narrowed(holds))
-    return Chain { value: holds.restrict(value), unmet: holds.complement() }
-  }
-
-  middle = (from + to) / 2
-  first = chain_of(branches, from, middle, used)
-  second = chain_of(branches, middle, to, used.narrowed(first.unmet))
-  Chain { value: first.or_else(second.value), unmet: first.unmet.intersection(second.unmet) }
+  chain.or_else(table_under(:otherwise, otherwise, used.past(chain)))
 }
 
 // The inputs at which a condition holds. As with a table, that's only sure within `used`.
