@@ -35,7 +35,6 @@ pub fn flatten(root: Formula) -> Table fails Curved {
 // does no harm, and the table may have any value there.
 fn table_of(node: Formula, used: Scope) -> Table fails Curved {
   decreases (node.weight(), 0)
-  claim terminates
   claim every x: Rational {
     if succeeds and used.has(x) { result.meaning(x) == node.meaning(x) }
   }
@@ -51,7 +50,6 @@ fn table_of(node: Formula, used: Scope) -> Table fails Curved {
   match node {
     :x => Table.straight(Line { slope: Fraction(1), intercept: Fraction(0) })
     :number(number) => Table.constant(number)
-    // allow(deep-input): it goes as deep as the caller's tree, and `parse` limits that for text.
     :negated(inner) => table_under(:inner, inner, used).neg()
     :abs(inner) => absolute(table_under(:inner, inner, used))
     :sum(terms) => join_all(:sum, tables_of(terms, used))
@@ -62,8 +60,11 @@ fn table_of(node: Formula, used: Scope) -> Table fails Curved {
   }
 }
 
-fn table_under(step: Step, node: Formula, used: Scope) -> Table fails Curved {
+// This and the other small steps of the recursion are inline, which halves the stack that a level
+// takes in JavaScript and Wasm. The deepest text would otherwise leave little for the caller.
+inline fn table_under(step: Step, node: Formula, used: Scope) -> Table fails Curved {
   decreases (node.weight(), 1)
+  claim terminates
   claim every x: Rational {
     if succeeds and used.has(x) { result.meaning(x) == node.meaning(x) }
   }
@@ -76,10 +77,11 @@ fn table_under(step: Step, node: Formula, used: Scope) -> Table fails Curved {
     if curved.is_under(step, :formula(node)) and used.has_all(curved.stretch) { fails }
   }
 
+  // allow(deep-input): it goes as deep as the caller's tree, and `parse` limits that for text.
   table_of(node, used) catch curved { fail curved.under(step) }
 }
 
-fn tables_of(operands: [Formula], used: Scope) -> List<Table> fails Curved {
+inline fn tables_of(operands: [Formula], used: Scope) -> List<Table> fails Curved {
   decreases (operands.sum(operand => operand.weight()), 2)
   claim if succeeds { result.size == operands.size }
   claim every x: Rational {
@@ -209,7 +211,7 @@ fn region_of(condition: Condition, used: Scope) -> Region fails Curved {
   }
 }
 
-fn region_under(step: Step, condition: Condition, used: Scope) -> Region fails Curved {
+inline fn region_under(step: Step, condition: Condition, used: Scope) -> Region fails Curved {
   decreases (condition.weight(), 1)
   claim every x: Rational {
     if succeeds and used.has(x) { result.has(x) == condition.is_met(x) }
@@ -226,7 +228,7 @@ fn region_under(step: Step, condition: Condition, used: Scope) -> Region fails C
   region_of(condition, used) catch curved { fail curved.under(step) }
 }
 
-fn regions_of(parts: [Condition], used: Scope) -> List<Region> fails Curved {
+inline fn regions_of(parts: [Condition], used: Scope) -> List<Region> fails Curved {
   decreases (parts.sum(part => part.weight()), 2)
   claim if succeeds { result.size == parts.size }
   claim every x: Rational {
