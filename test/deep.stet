@@ -1,4 +1,5 @@
-// Flattens trees as deep as README.md allows, on the stack that a real program has.
+// Flattens trees as deep as README.md allows, on the stack that a real program has. other_builds.sh
+// runs this as JavaScript and as Wasm too.
 
 import piecewise { Branch, Formula, Fraction }
 
@@ -20,6 +21,12 @@ fn is_flattened(doublings: Size) -> Bool {
   piecewise.flatten(in_values) == expected and piecewise.flatten(in_conditions) == expected
 }
 
+fn flattens_a_sum() -> Bool {
+  var sum = Formula.x
+  for _ in 0..depth { sum = :sum([sum, :number(Fraction(1))]) }
+  "{piecewise.flatten(sum)}" == "any x: x + {depth}"
+}
+
 fn main() -> u8 {
-  if [0, 1, 3, 6].all(doublings => is_flattened(doublings)) { 0 } else { 1 }
+  if flattens_a_sum() and [0, 1, 3, 6].all(doublings => is_flattened(doublings)) { 0 } else { 1 }
 }
