@@ -1,7 +1,7 @@
 // Flattens trees as deep as README.md allows, on the stack that a real program has. other_builds.sh
 // runs this as JavaScript and as Wasm too.
 
-import piecewise { Branch, Formula, Fraction }
+import piecewise { Branch, Condition, Formula, Fraction }
 
 const depth = 10_000
 
@@ -27,6 +27,66 @@ fn flattens_a_sum() -> Bool {
   "{piecewise.flatten(sum)}" == "any x: x + {depth}"
 }
 
+// Each place in a formula or a condition that can hold the next level.
+type Place =
+  | negated
+  | abs
+  | sum
+  | product
+  | min
+  | max
+  | value
+  | otherwise
+  | left
+  | right
+  | all_of
+  | any_of
+  | opposite
+
+fn when(take condition: Condition, take value: Formula) -> Formula {
+  :cases([Branch { condition, value }], :number(Fraction(0)))
+}
+
+// A tree of the full depth, with every level in the same place.
+fn tower(place: Place, take bottom: Formula) -> Formula {
+  one = Formula.number(Fraction(1))
+  var formula = copy bottom, condition = Condition.compare(bottom, :less, one)
+  for _ in 0..depth {
+    match place {
+      :negated => formula = :negated(formula)
+      :abs => formula = :abs(formula)
+      :sum => formula = :sum([one, formula])
+      :product => formula = :product([one, formula])
+      :min => formula = :min([one, formula])
+      :max => formula = :max([one, formula])
+      :value => formula = when(:compare(:x, :less, one), formula)
+      :otherwise => formula = :cases([Branch { condition: :any_of([]), value: one }], formula)
+      :left => formula = when(:compare(formula, :less, one), :x)
+      :right => formula = when(:compare(one, :less, formula), :x)
+      :all_of => condition = :all_of([condition])
+      :any_of => condition = :any_of([condition])
+      :opposite => condition = :opposite(condition)
+    }
+  }
+
+  if place is :all_of | :any_of | :opposite { when(condition, :x) } else { formula }
+}
+
+// Makes each call that walks through a tree.
+fn handles_a_tower(place: Place) -> Bool {
+  (straight, x) = (tower(place, :x), Fraction(-3))
+  piecewise.flatten(straight).value_at(x) == straight.value_at(x)
+    and straight == tower(place, :x)
+    and straight.compact_text().replace(" ", "") == "{straight}".replace(" ", "")
+    and is_refused_at_the_bottom(tower(place, :product([:x, :x])))
+}
+
+fn is_refused_at_the_bottom(curved: Formula) -> Bool {
+  _ = piecewise.flatten(curved) catch refusal { return refusal.path.size >= depth }
+  false
+}
+
 fn main() -> u8 {
+  if not Place.all.all(place => handles_a_tower(place)) { return 1 }
   if flattens_a_sum() and [0, 1, 3, 6].all(doublings => is_flattened(doublings)) { 0 } else { 1 }
 }
