@@ -193,9 +193,10 @@ parentheses is a level, and NOTES.md has the exact count. Whatever it reads can 
 refused as curved, and printed in both forms, in every build. A native program can choose any limit
 from 1 to 1,000, as in `parse(text, max_nesting: 1000)`. Elsewhere, keep to 100 or less.
 
-A tree that you build yourself can
-be 10,000 deep, in any build, where a chain of 2 branches counts as 2 levels, one of 4 as 3, one of
-8 as 4, and so on. Somewhere beyond that the stack runs out, which is a panic.
+A tree that you build yourself can be 10,000 deep in a native program, and 500 deep in any other
+build, such as JavaScript, Wasm or a library that Python calls. A chain of 2 branches counts as 2
+levels, one of 4 as 3, one of 8 as 4, and so on. Somewhere beyond that the stack runs out, which is
+a panic.
 
 ## What's proved
 These hold at every rational input. They start from a formula's tree, and end at the values that a
@@ -252,10 +253,12 @@ These are tried on examples.
 - That the formula from `to_formula` is a simple one.
 - How tables, intervals, jumps, extremes, cliffs and refusals are printed.
 - Which commas separate operands, and which mistake is reported when a text has several.
+- That the depths under Size fit on the stack, in a native program, in JavaScript and in Wasm.
 
 These are tried on hundreds of random inputs too.
 - Reading and printing formulas and numbers, and `to_float`.
 - That a number with commas between its thousands is refused.
+- That text is refused just where it passes the limit on nesting, and otherwise reads back under it.
 - That a compact text loses every space that it should, has no word that runs into its neighbor, and
   reads back.
 

@@ -1,12 +1,12 @@
 // Flattens trees as deep as README.md allows, on the stack that a real program has. other_builds.sh
-// runs this as JavaScript and as Wasm too.
+// runs this as JavaScript and as Wasm too, and passes the depth that's promised there.
 
 import piecewise { Branch, Condition, Formula, Fraction }
 
-const depth = 10_000
+const native_depth = 10_000
 
 // Each level is a chain, which counts once more for each time that its length doubles.
-fn is_flattened(doublings: Size) -> Bool {
+fn is_flattened(depth: Size, doublings: Size) -> Bool {
   one = Formula.number(Fraction(1))
   others = List.filled(2.pow(doublings) - 1, Branch { condition: :all_of([]), value: :x })
   var in_values = Formula.x, in_conditions = Formula.x
@@ -21,7 +21,7 @@ fn is_flattened(doublings: Size) -> Bool {
   piecewise.flatten(in_values) == expected and piecewise.flatten(in_conditions) == expected
 }
 
-fn flattens_a_sum() -> Bool {
+fn flattens_a_sum(depth: Size) -> Bool {
   var sum = Formula.x
   for _ in 0..depth { sum = :sum([sum, :number(Fraction(1))]) }
   "{piecewise.flatten(sum)}" == "any x: x + {depth}"
@@ -47,8 +47,8 @@ fn when(take condition: Condition, take value: Formula) -> Formula {
   :cases([Branch { condition, value }], :number(Fraction(0)))
 }
 
-// A tree of the full depth, with every level in the same place.
-fn tower(place: Place, take bottom: Formula) -> Formula {
+// A tree with every level in the same place.
+fn tower(depth: Size, place: Place, take bottom: Formula) -> Formula {
   one = Formula.number(Fraction(1))
   var formula = copy bottom, condition = Condition.compare(bottom, :less, one)
   for _ in 0..depth {
@@ -73,20 +73,24 @@ fn tower(place: Place, take bottom: Formula) -> Formula {
 }
 
 // Makes each call that walks through a tree.
-fn handles_a_tower(place: Place) -> Bool {
-  (straight, x) = (tower(place, :x), Fraction(-3))
+fn handles_a_tower(depth: Size, place: Place) -> Bool {
+  (straight, x) = (tower(depth, place, :x), Fraction(-3))
   piecewise.flatten(straight).value_at(x) == straight.value_at(x)
-    and straight == tower(place, :x)
+    and straight == tower(depth, place, :x)
     and straight.compact_text().replace(" ", "") == "{straight}".replace(" ", "")
-    and is_refused_at_the_bottom(tower(place, :product([:x, :x])))
+    and is_refused_at_the_bottom(depth, tower(depth, place, :product([:x, :x])))
 }
 
-fn is_refused_at_the_bottom(curved: Formula) -> Bool {
+fn is_refused_at_the_bottom(depth: Size, curved: Formula) -> Bool {
   _ = piecewise.flatten(curved) catch refusal { return refusal.path.size >= depth }
   false
 }
 
 fn main() -> u8 {
-  if not Place.all.all(place => handles_a_tower(place)) { return 1 }
-  if flattens_a_sum() and [0, 1, 3, 6].all(doublings => is_flattened(doublings)) { 0 } else { 1 }
+  depth: Size = if Env.args() is [given] { given.to_int() else return 2 } else { native_depth }
+  holds = flattens_a_sum(depth)
+    and [0, 1, 3, 6].all(doublings => is_flattened(depth, doublings))
+    and Place.all.all(place => handles_a_tower(depth, place))
+
+  if holds { 0 } else { 1 }
 }
