@@ -1,0 +1,25 @@
+// Formulas whose fractions grow to thousands of digits.
+//
+// These set no time limit of their own, so each is held to Stet's limit on a test's steps. That's
+// some ten seconds of work, and is the same on every machine.
+
+import big { Integer }
+import piecewise { Fraction }
+
+// Worked out with whole numbers, and not by multiplying fractions.
+fn power(top: Int, bottom: Int, exponent: Size) -> Fraction {
+  Fraction.from_integers(
+    Integer.from_int(top).pow(exponent),
+    Integer.from_int(bottom).pow(exponent),
+  ) else panic("the bottom isn't zero")
+}
+
+test "x divided or multiplied by 1.01 4,000 times is read in well under a second" {
+  (step, slope) = each((" / 1.01", power(100, 101, 4000)), (" * 1.01", power(101, 100, 4000)))
+  for _ in 0..30 {
+    function = piecewise.flatten(piecewise.parse("x" + step.repeat(4000)))
+    expect function.pieces() is [only]
+      and only.line.slope == slope
+      and only.line.intercept.is_zero()
+  }
+}
