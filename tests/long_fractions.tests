@@ -23,3 +23,21 @@ test "x divided or multiplied by 1.01 4,000 times is read in well under a second
       and only.line.intercept.is_zero()
   }
 }
+
+type Digits = Int where 1 <= it <= 9999
+
+// Reducing the whole of each product would take the square of its length at every step.
+test "a long fraction is multiplied and divided by a short one quickly, on either side" (
+  top: Digits,
+  bottom: Digits,
+) {
+  (short, start) = (Fraction(top, bottom), power(-97, 100, 4001))
+  var long = copy start
+  for _ in 0..500 {
+    long = short.mul(long.mul(short))
+    for _ in 0..2 { long = short.div(long) else panic("a power isn't zero") }
+    for _ in 0..2 { long = long.div(short) else panic("the top isn't zero") }
+  }
+
+  expect long == start
+}
