@@ -107,7 +107,18 @@ pub fn Fraction.mul(self, other: Fraction) -> Fraction {
 
   if @is_zero() { return self }
   if other.is_zero() { return other }
-  reduced(@numerator.mul(other.numerator), @denominator.mul(other.denominator))
+  if @is_short() and other.is_short() {
+    return reduced(@numerator.mul(other.numerator), @denominator.mul(other.denominator))
+  }
+
+  // Cancelling first is quick if either fraction is short, and leaves nothing more to cancel.
+  left = reduced(copy @numerator, copy other.denominator)
+  right = reduced(copy other.numerator, copy @denominator)
+  proof rational.product_is_reduced(@exact(), other.exact())
+  Fraction {
+    numerator: left.numerator.mul(right.numerator),
+    denominator: left.denominator.mul(right.denominator),
+  }
 }
 
 // Returns none if the divisor is zero.
@@ -115,13 +126,27 @@ pub fn Fraction.div(self, divisor: Fraction) -> Fraction? {
   claim (result is none) == (divisor.exact() == whole(0))
   claim if result is some(fraction) { fraction.exact().times(divisor.exact()) == @exact() }
 
-  reciprocal = try Fraction.from_integers(divisor.denominator, divisor.numerator)
+  if divisor.is_zero() { return none }
+
+  // Turned over, a fraction is still in lowest terms.
+  proof rational.coprime_commutes(divisor.exact().top, divisor.exact().bottom)
+  reciprocal = Fraction {
+    numerator: if divisor.is_negative() { divisor.denominator.neg() } else { divisor.denominator },
+    denominator: divisor.numerator.abs(),
+  }
+
   proof rational.reciprocal_undoes(@exact(), reciprocal.exact(), divisor.exact())
   @mul(reciprocal)
 }
 
 // Returns the nearest float, or none if that would be infinite.
 pub fn Fraction.to_float(self) -> F64? { @numerator.divide_to_float(@denominator) }
+
+// Both parts fit in a word, so it's quickest to work a result out and then reduce it. Reducing a
+// long result would take time in proportion to the square of its length.
+fn Fraction.is_short(self) -> Bool {
+  @numerator.magnitude.limbs.size <= 1 and @denominator.magnitude.limbs.size <= 1
+}
 
 fn reduced(take numerator: Integer, take denominator: Integer) -> Fraction {
   proved require denominator.value() > 0

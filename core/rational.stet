@@ -1,6 +1,6 @@
 // The rational numbers, which the claims are written in. None of this is compiled.
 
-part rational_laws
+part coprime, rational_laws
 
 // A rational number, in lowest terms.
 pub spec data Rational { top: Int, bottom: Int } where is_reduced(top, bottom)

@@ -1,0 +1,73 @@
+// Whole numbers with no common factor. These laws show that a result is in lowest terms without
+// looking for its greatest common divisor.
+
+part of rational
+
+pub spec fn are_coprime(a: Int, b: Int) -> Bool { gcd(magnitude(a), magnitude(b)) == 1 }
+
+// Bézout's identity: some multiples of two numbers add up to their greatest common divisor.
+spec fn multipliers(a: Int, b: Int) -> (Int, Int) {
+  opaque
+
+  decreases magnitude(b)
+  claim result.0 * a + result.1 * b == gcd(magnitude(a), magnitude(b))
+
+  (sign_a, sign_b) = (if a < 0 { -1 } else { 1 }, if b < 0 { -1 } else { 1 })
+  if b == 0 { return (sign_a, 0) }
+  (u, v) = multipliers(magnitude(b), magnitude(a) % magnitude(b))
+  (v * sign_a, (u - magnitude(a) / magnitude(b) * v) * sign_b)
+}
+
+proof fn coprime_by_multipliers(a: Int, b: Int, u: Int, v: Int) {
+  require u * a + v * b == 1
+  claim are_coprime(a, b)
+
+  gcd_divides(magnitude(a), magnitude(b))
+  common = gcd(magnitude(a), magnitude(b))
+  (p, q) = (magnitude(a) / common, magnitude(b) / common)
+  prove common * ((if a < 0 { -u } else { u }) * p + (if b < 0 { -v } else { v }) * q) == 1
+}
+
+pub proof fn coprime_commutes(a: Int, b: Int) {
+  require are_coprime(a, b)
+  claim are_coprime(b, a)
+
+  (u, v) = multipliers(a, b)
+  coprime_by_multipliers(b, a, v, u)
+}
+
+proof fn factors_are_coprime(a: Int, rest_of_a: Int, b: Int, rest_of_b: Int) {
+  require are_coprime(a * rest_of_a, b * rest_of_b)
+  claim are_coprime(a, b)
+
+  (u, v) = multipliers(a * rest_of_a, b * rest_of_b)
+  coprime_by_multipliers(a, b, u * rest_of_a, v * rest_of_b)
+}
+
+proof fn coprime_to_product(a: Int, b: Int, c: Int) {
+  require are_coprime(a, b), are_coprime(a, c)
+  claim are_coprime(a, b * c) and are_coprime(b * c, a)
+
+  (u, v) = multipliers(a, b)
+  (s, t) = multipliers(a, c)
+  prove (u * a + v * b) * (s * a + t * c) == 1
+  coprime_by_multipliers(a, b * c, u * s * a + u * t * c + v * b * s, v * t)
+  coprime_commutes(a, b * c)
+}
+
+// Once each top has been cancelled against the other's bottom, a product is in lowest terms.
+pub proof fn product_is_reduced(a: Rational, b: Rational) {
+  spec left = ratio(a.top, b.bottom)
+  spec right = ratio(b.top, a.bottom)
+  claim a.times(b).top == left.top * right.top and a.times(b).bottom == left.bottom * right.bottom
+
+  (g, h) = (gcd(magnitude(a.top), b.bottom), gcd(magnitude(b.top), a.bottom))
+  factors_are_coprime(left.top, g, right.bottom, h)
+  factors_are_coprime(right.top, h, left.bottom, g)
+  coprime_to_product(left.top, left.bottom, right.bottom)
+  coprime_to_product(right.top, left.bottom, right.bottom)
+  (top, bottom) = (left.top * right.top, left.bottom * right.bottom)
+  coprime_to_product(bottom, left.top, right.top)
+  ratios_are_equal(top, bottom, a.top * b.top, a.bottom * b.bottom)
+  ratio_of_parts(Rational { top, bottom })
+}
