@@ -4,7 +4,7 @@
 // some ten seconds of work, and is the same on every machine.
 
 import big { Integer }
-import piecewise { Fraction }
+import piecewise { Fraction, Interval, Table }
 
 // Worked out with whole numbers, and not by multiplying fractions.
 fn power(top: Int, bottom: Int, exponent: Size) -> Fraction {
@@ -40,4 +40,26 @@ test "a long fraction is multiplied and divided by a short one quickly, on eithe
   }
 
   expect long == start
+}
+
+// `start` times a rate for each whole number below `count` that x has come to.
+fn compounded(start: Str, count: Size, rate: Str) -> Table {
+  rates = List.filled_by(count, i => " * (if x < {i} then 1 else {rate})")
+  piecewise.flatten(piecewise.parse(start + rates.join("")))
+}
+
+fn amounts() -> Interval {
+  Interval { low: :closed(Fraction(0)), high: :closed(Fraction(100_000_000)) }
+}
+
+test "each question about a range is answered on 1,000 compounded rates" {
+  function = compounded("x", 1000, "0.99")
+  expect function.least(amounts()) == :reached(Fraction(0), [Interval.point(Fraction(0))])
+  expect function.greatest(amounts()) == :reached(Fraction(100_000_000).mul(power(99, 100, 1000)), [
+    Interval.point(Fraction(100_000_000)),
+  ])
+  expect function.setbacks(amounts()).size == 99
+  expect function.overcharges(amounts()).size == 1
+  expect function.levelled_up(amounts()).pieces().size == 200
+  expect function.levelled_down(amounts()).pieces().size == 4
 }
