@@ -42,6 +42,21 @@ test "a long fraction is multiplied and divided by a short one quickly, on eithe
   expect long == start
 }
 
+// Every question about a range adds a line's intercept, or one table's values to another's.
+test "a short fraction is added to a long one and taken off it quickly, on either side" (
+  top: Digits,
+  bottom: Digits,
+) {
+  (short, start) = (Fraction(top, bottom), power(-97, 100, 4001))
+  var long = copy start
+  for _ in 0..500 {
+    long = short.add(long.add(short))
+    long = short.sub(short.sub(long)).sub(short).sub(short)
+  }
+
+  expect long == start
+}
+
 // `start` times a rate for each whole number below `count` that x has come to.
 fn compounded(start: Str, count: Size, rate: Str) -> Table {
   rates = List.filled_by(count, i => " * (if x < {i} then 1 else {rate})")
@@ -62,4 +77,13 @@ test "each question about a range is answered on 1,000 compounded rates" {
   expect function.overcharges(amounts()).size == 1
   expect function.levelled_up(amounts()).pieces().size == 200
   expect function.levelled_down(amounts()).pieces().size == 4
+}
+
+test "a cliff is measured and levelled on other compounded rates" {
+  (start, rate) = each(("(x + 3)", "1.004167"), ("(7 - x / 3)", "96/97"))
+  function = compounded(start, 300, rate)
+  (up, down) = (function.levelled_up(amounts()), function.levelled_down(amounts()))
+  expect up.setbacks(amounts()).is_empty() and down.overcharges(amounts()).is_empty()
+  expect function.setbacks(amounts()).is_empty() == (up == function)
+  expect function.overcharges(amounts()).is_empty() == (down == function)
 }
