@@ -71,3 +71,42 @@ pub proof fn product_is_reduced(a: Rational, b: Rational) {
   ratios_are_equal(top, bottom, a.top * b.top, a.bottom * b.bottom)
   ratio_of_parts(Rational { top, bottom })
 }
+
+// Once its top has been cancelled against what the two bottoms share, a sum is in lowest terms.
+pub proof fn sum_is_reduced(a: Rational, b: Rational) {
+  spec common = gcd(a.bottom, b.bottom)
+  spec rests = ratio(a.bottom, b.bottom)
+  spec total = a.top * rests.bottom + b.top * rests.top
+  spec part = ratio(total, common)
+  claim a.plus(b).top == part.top and a.plus(b).bottom == part.bottom * rests.top * rests.bottom
+
+  (left, right, cancelled) = (rests.top, rests.bottom, gcd(magnitude(total), common))
+  coprime_commutes(left, right)
+  sum_is_coprime_to_rest(a, left, common, right, b.top)
+  sum_is_coprime_to_rest(b, right, common, left, a.top)
+  factors_are_coprime(part.top, cancelled, left, 1)
+  factors_are_coprime(part.top, cancelled, right, 1)
+  coprime_to_product(part.top, part.bottom, left)
+  coprime_to_product(part.top, part.bottom * left, right)
+  bottom = part.bottom * left * right
+  ratios_are_equal(part.top, bottom, a.top * b.bottom + b.top * a.bottom, a.bottom * b.bottom)
+  ratio_of_parts(Rational { top: part.top, bottom })
+}
+
+// The sum's top has no factor in common with the part of one bottom that the other lacks.
+proof fn sum_is_coprime_to_rest(
+  a: Rational,
+  rest: Int,
+  common: Int,
+  other_rest: Int,
+  other_top: Int,
+) {
+  require a.bottom == rest * common, are_coprime(rest, other_rest)
+  claim are_coprime(a.top * other_rest + other_top * rest, rest)
+
+  factors_are_coprime(a.top, 1, rest, common)
+  coprime_commutes(a.top, rest)
+  coprime_to_product(rest, a.top, other_rest)
+  (u, v) = multipliers(a.top * other_rest, rest)
+  coprime_by_multipliers(a.top * other_rest + other_top * rest, rest, u, v - u * other_top)
+}

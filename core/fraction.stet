@@ -92,8 +92,24 @@ pub fn Fraction.add(self, other: Fraction) -> Fraction {
 
   if @is_zero() { return other }
   if other.is_zero() { return self }
+  if not @is_short() or not other.is_short() { return @add_long(other) }
   numerator = @numerator.mul(other.denominator).add(other.numerator.mul(@denominator))
   reduced(numerator, @denominator.mul(other.denominator))
+}
+
+fn Fraction.add_long(self, other: Fraction) -> Fraction {
+  claim result.exact() == @exact().plus(other.exact())
+
+  // Only a factor that the denominators share can cancel. `left` and `right` are the rest of each.
+  common = greatest_common_divisor(@denominator.magnitude, other.denominator.magnitude).to_integer()
+  (left, right) = (quotient(@denominator, common), quotient(other.denominator, common))
+  spec rests = ratio(@exact().bottom, other.exact().bottom)
+  proof rational.cancel_factor(left.value(), rests.top, common.value())
+  proof rational.cancel_factor(right.value(), rests.bottom, common.value())
+  proof rational.sum_is_reduced(@exact(), other.exact())
+
+  part = reduced(@numerator.mul(right).add(other.numerator.mul(left)), common)
+  Fraction { numerator: part.numerator, denominator: part.denominator.mul(left).mul(right) }
 }
 
 pub fn Fraction.sub(self, other: Fraction) -> Fraction {
@@ -107,9 +123,12 @@ pub fn Fraction.mul(self, other: Fraction) -> Fraction {
 
   if @is_zero() { return self }
   if other.is_zero() { return other }
-  if @is_short() and other.is_short() {
-    return reduced(@numerator.mul(other.numerator), @denominator.mul(other.denominator))
-  }
+  if not @is_short() or not other.is_short() { return @mul_long(other) }
+  reduced(@numerator.mul(other.numerator), @denominator.mul(other.denominator))
+}
+
+fn Fraction.mul_long(self, other: Fraction) -> Fraction {
+  claim result.exact() == @exact().times(other.exact())
 
   // Cancelling first is quick if either fraction is short, and leaves nothing more to cancel.
   left = reduced(copy @numerator, copy other.denominator)
