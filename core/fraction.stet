@@ -171,6 +171,8 @@ fn reduced(take numerator: Integer, take denominator: Integer) -> Fraction {
   proved require denominator.value() > 0
   claim result.exact() == ratio(old numerator.value(), old denominator.value())
 
+  if denominator.to_int() == 1 { return Fraction { numerator, denominator } }
+
   spec goal = ratio(numerator.value(), denominator.value())
   common = greatest_common_divisor(numerator.magnitude, denominator.magnitude).to_integer()
   if common.to_int() == 1 { return Fraction { numerator, denominator } }

@@ -110,7 +110,7 @@ pub fn Line.is_flat(self) -> Bool { @slope.is_zero() }
 pub fn Line.value_at(self, x: Fraction) -> Fraction {
   claim result.exact() == @meaning(x.exact())
 
-  @slope.mul(x).add(@intercept)
+  if @is_flat() { @intercept } else { @slope.mul(x).add(@intercept) }
 }
 
 internal fn Line.add(self, other: Line) -> Line {
