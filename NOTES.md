@@ -1,11 +1,5 @@
 # Notes
 
-## Open questions
-- Is it all right that a compact text keeps the space in `min(x,2, 500)`? The ticket takes out the
-  space after each comma between operands, and leaves reading as it is. But `parse` refuses
-  `min(x,2,500)`, and a person could take it for a cap of 2500. So rule 9 wins, and the space stays
-  after just those commas that `parse` would refuse without it.
-
 ## Rules that must always hold
 1. The table gives what the formula gives, at every input, including exactly on a breakpoint.
 2. Nothing is rounded, and no number is too large.
@@ -17,7 +11,7 @@
 7. The formula that's written back from a table describes the same function.
 8. A number that's written with commas between its thousands is never read as several numbers.
 9. Whatever the package prints for a formula that it read, usual or compact, it reads back under the
-   same limit on nesting.
+   same limit on nesting, as the same function.
 10. An input is listed as set back exactly when a smaller one in the range gives more, and as
     overcharged exactly when a greater one gives less.
 11. A levelled table never falls within the range, and moves no value further than that needs.

@@ -45,8 +45,9 @@ build the tree yourself, as in `:min([:product([:number(Fraction(1, 3)), :x]), :
 | `p and q`, `p or q`, `not p` | `:all_of([p, q])`, `:any_of([p, q])`, `:opposite(p)` |
 
 Put an `if` in parentheses to use it in a sum, a product or a comparison. Write `0 < x and x < 1`,
-since comparisons don't chain. A formula prints as text that `parse` reads, unless it's a tree of
-your own that's nested more deeply than text may be (see Size).
+since comparisons don't chain. A formula that was read prints as text that `parse` reads under the
+same limit on nesting (see Size), and so does a tree of your own that's within the limit. What's
+read back is the same function, though it needn't be the same tree.
 
 Write numbers without commas. `parse` refuses a comma that has a digit directly before it and
 exactly three digits directly after it, wherever it stands, since `min(x, 2,500)` can be meant in
@@ -54,7 +55,7 @@ two ways. Write `2500` for one number, or `2, 500` for two. So `max(0,100)` need
 error is at the first such comma, unless there's a mistake earlier in the text.
 
 Any other comma separates operands, and that includes a decimal comma: `min(x, 2,5)` is the least of
-x, 2 and 5.
+x, 2 and 5, and `min(0,03 * x, 25)` is the least of 0, `3 * x` and 25.
 
 A `Fraction` has any size. Make one with `Fraction(5)`, `Fraction(1, 3)` or `Fraction.parse("0.25")`.
 It has `add`, `sub`, `mul`, `div`, `compare` and `to_float`.
@@ -160,33 +161,48 @@ Each product is judged by itself, even if the rest of the formula would hide its
 `x * x - x * x` and `(x * x) * 0` are refused, while `x * x * 0` is a single product, and is fine.
 
 ## Size
-These times are for `flatten`, and are only a rough guide. They're for numbers that keep to a few
-digits, such as prices and percentages.
+These times are for `flatten` in an optimized native program, and are only a rough guide. They're
+for numbers that keep to a few digits, such as prices and percentages.
 
 | Formula | 10,000 parts | 100,000 parts |
 |-|-|-|
-| A sum of ramps, or a chain of rising thresholds | 0.2 s | 2 to 3 s |
-| A product of factors that each switch sign at a threshold | 0.1 s | 1 s |
-| A chain of `else if x == …` | 0.3 s | 3 s |
-| A maximum of lines | 0.4 s | 5 s |
-| A chain of bands with gaps between them | 0.5 s | 6 s |
+| A sum of ramps, or a chain of rising thresholds | 0.07 s | 0.8 s |
+| A product of factors that each switch sign at a threshold | 0.05 s | 0.5 s |
+| A chain of `else if x == …` | 0.1 s | 1 s |
+| A maximum of lines | 0.1 s | 1.5 s |
+| A chain of bands with gaps between them | 0.2 s | 2 s |
 
 Some formulas take much longer:
 - **Long fractions.** Nothing is rounded, so fractions can grow to thousands of digits. A sum of
-  terms `max(a/b * x - i, 0)`, with a and b drawn from 1 to 999, takes 0.3 s for 1,000 terms and
-  10 s for 10,000. A product of rates `(if x < i then 1 else 0.99)` takes 1 s for 1,000 and 16 s for
-  3,000. The table's methods are then slow too, and `to_formula` can take seven times as long.
+  terms `max(a/b * x - i, 0)`, with a and b from 1 to 999, takes 0.04 s for 1,000 terms and 1 s for
+  10,000. Compounded rates are slower still, and are timed below. `to_formula` can take three times
+  as long as `flatten`.
 - **Many levels.** A nest of formulas that each add a breakpoint takes quadratic time, which is
-  0.2 s for 1,000 and 20 s for 10,000. So build one long `:sum` or `:cases`, and not a nest of them.
+  0.1 s for 1,000 and 9 s for 10,000. So build one long `:sum` or `:cases`, and not a nest of them.
 - **Products that are only straight in their own branch.** Each takes time in proportion to the
-  conditions before and around it. Bands that each have one take 0.4 s for 1,000, and 37 s for
+  conditions before and around it. Bands that each have one take 0.1 s for 1,000, and 12 s for
   10,000. It's also quadratic to multiply thousands of factors that slope together outside their
   branch.
 - **Folds.** Each level of nesting can double the number of pieces, so limit the time that you give
   to a stranger's formula.
 
 On a table with 50,000 cliffs, and numbers of a few digits, each call under Cliffs takes less than a
-second.
+second. On long fractions, the time can grow with the cube of the number of rates. These times are
+for `x` times `(if x < i then 1 else 0.99)` for each i from 0, on `0 <= x <= 100000000`.
+
+| Call | 1,000 rates | 2,000 rates | 3,000 rates |
+|-|-|-|-|
+| `flatten` | 0.1 s | 0.7 s | 2 s |
+| `least` and `greatest` together | 0.1 s | 0.1 s | 0.1 s |
+| `setbacks` | 0.3 s | 1.3 s | 4 s |
+| `overcharges` | 1 s | 7 s | 23 s |
+| `levelled_up` | 0.1 s | 0.2 s | 0.5 s |
+| `levelled_down` | 0.4 s | 3 s | 9 s |
+
+Rates with more digits take longer. On 1,000 rates of four to six places, `flatten` takes 1 s, and
+each question 2 to 10 s.
+
+Reading `x` followed by `/ 1.01` takes 0.01 s for 4,000 divisions, and 1 s for 40,000.
 
 `parse` reads text that's nested up to 100 levels deep, and refuses deeper text. Each pair of
 parentheses is a level, and NOTES.md has the exact count. Whatever it reads can be flattened, or
@@ -262,5 +278,5 @@ These are tried on hundreds of random inputs too.
 - That a compact text loses every space that it should, has no word that runs into its neighbor, and
   reads back.
 
-`Fraction(n, 0)`, a `:min` or `:max` of an empty list, and a `max_nesting` that isn't from 1 to 1,000
-are checked at run time, and panic.
+`Fraction(n, 0)`, a `:min` or `:max` of an empty list, and a `max_nesting` that isn't from 1 to
+1,000 are checked at run time, and panic.
