@@ -35,6 +35,7 @@ pub fn flatten(root: Formula) -> Table fails Curved {
 // does no harm, and the table may have any value there.
 fn table_of(node: Formula, used: Scope) -> Table fails Curved {
   decreases (node.weight(), 0)
+  claim terminates
   claim every x: Rational {
     if succeeds and used.has(x) { result.meaning(x) == node.meaning(x) }
   }
