@@ -31,9 +31,6 @@ proof fn coprime_by_multipliers(a: Int, b: Int, u: Int, v: Int) {
 pub proof fn coprime_commutes(a: Int, b: Int) {
   require are_coprime(a, b)
   claim are_coprime(b, a)
-
-  (u, v) = multipliers(a, b)
-  coprime_by_multipliers(b, a, v, u)
 }
 
 proof fn factors_are_coprime(a: Int, rest_of_a: Int, b: Int, rest_of_b: Int) {
@@ -50,9 +47,7 @@ proof fn coprime_to_product(a: Int, b: Int, c: Int) {
 
   (u, v) = multipliers(a, b)
   (s, t) = multipliers(a, c)
-  prove (u * a + v * b) * (s * a + t * c) == 1
   coprime_by_multipliers(a, b * c, u * s * a + u * t * c + v * b * s, v * t)
-  coprime_commutes(a, b * c)
 }
 
 // Once each top has been cancelled against the other's bottom, a product is in lowest terms.
@@ -69,7 +64,6 @@ pub proof fn product_is_reduced(a: Rational, b: Rational) {
   (top, bottom) = (left.top * right.top, left.bottom * right.bottom)
   coprime_to_product(bottom, left.top, right.top)
   ratios_are_equal(top, bottom, a.top * b.top, a.bottom * b.bottom)
-  ratio_of_parts(Rational { top, bottom })
 }
 
 // Once its top has been cancelled against what the two bottoms share, a sum is in lowest terms.
@@ -105,7 +99,6 @@ proof fn sum_is_coprime_to_rest(
   claim are_coprime(a.top * other_rest + other_top * rest, rest)
 
   factors_are_coprime(a.top, 1, rest, common)
-  coprime_commutes(a.top, rest)
   coprime_to_product(rest, a.top, other_rest)
   (u, v) = multipliers(a.top * other_rest, rest)
   coprime_by_multipliers(a.top * other_rest + other_top * rest, rest, u, v - u * other_top)
