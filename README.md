@@ -146,10 +146,12 @@ That's an `Extreme` too, and there are three kinds:
 | `:approached(value)` | Inputs come as close to the value as you like, and none gives it |
 | `:unbounded` | There's no bound |
 
-A levelled table is an ordinary table, and has the old values outside the range. Levelling fails
-with `Endless` if no value would do. That's `Endless.loss` if the range has no low end and the
-table's first piece falls, as for `abs(x)` on all inputs. It's `Endless.excess` if the range has no
-high end and the last piece falls.
+A levelled table is an ordinary table. It has the old values outside the range, so a drop can be
+left at either end of the range.
+
+Levelling fails with `Endless` if no value would do. That's `Endless.loss` if the range has no low
+end and the table's first piece falls, as for `abs(x)` on all inputs. It's `Endless.excess` if the
+range has no high end and the last piece falls.
 
 ## Curved products
 A product's factors can be any formulas, so `x * (if x < 100 then 0.02 else 0.01)` is fine. If the
@@ -157,8 +159,12 @@ product is curved on a stretch of inputs where the formula uses it, `flatten` fa
 which has the `product`, the `path` to it and that `stretch`. For `1 + abs(x * x)`, the path is
 `[:operand(1), :inner]`.
 
+A curve does no harm where the product isn't used. So `x * max(x, 0)` is accepted in a branch that
+only negative inputs reach, and `x * x` in one that only a single input reaches.
+
 Each product is judged by itself, even if the rest of the formula would hide its curve. So
-`x * x - x * x` and `(x * x) * 0` are refused, while `x * x * 0` is a single product, and is fine.
+`x * x - x * x` and `min(x * x, -1)` are refused. Parentheses matter too, since `(x * x) * 0` is
+refused, while `x * x * 0` is a single product, and is fine.
 
 ## Size
 These times are for `flatten` in an optimized native program, and are only a rough guide. They're
