@@ -38,6 +38,21 @@ test "identities hold between tables" (first_seed: Int, second_seed: Int) {
     == flatten(:abs(:sum([a, :negated(b)])))
 }
 
+test "a tax with an allowance that tapers away has five pieces, and no cliff" {
+  allowance = "max(12570 - 0.5 * max(x - 100000, 0), 0)"
+  taxes = "0.2 * max(x - A, 0) - 0.2 * max(x - A - 37700, 0) - 0.05 * max(x - 125140, 0)"
+  pay = table_for("x - {taxes.replace("A", allowance)}")
+  expect "{pay}" == """
+    x < 12570: x
+    12570 <= x < 50270: 0.8 * x + 2514
+    50270 <= x < 100000: 0.6 * x + 12568
+    100000 <= x < 125140: 0.4 * x + 32568
+    x >= 125140: 0.55 * x + 13797
+    """
+  expect pay.jumps().is_empty() and pay.never_falls()
+  expect "{pay.solve(Fraction(70000))}" == "[x == 95720]"
+}
+
 test "a curved product is refused with its path" {
   (text, message) = each(
     ("x * x", "the product x * x at the top is curved for any x"),
@@ -99,6 +114,25 @@ test "a product is accepted if it's straight wherever it's used" {
   expect table_for("if x == 3 then x * x else 0") == table_for("if x == 3 then 9 else 0")
   expect table_for("if x != 2 then 0 else if x * x == 4 then 1 else 0").breakpoints.size == 1
   expect table_for("x * x * 0") == table_for("0")
+}
+
+test "parentheses make a product of their own, which is judged by itself" {
+  expect "{table_for("max(x, 0) * x * min(x, 0)")}" == "any x: 0"
+  expect table_for("max(x, 0) * (x * min(x, 0))") fails Curved(curved)
+    and "{curved}" == "the product x * min(x, 0) at operand(1) is curved for x < 0"
+}
+
+test "a curve is refused even if the rest of the formula would hide it" {
+  expect table_for(each("min(x * x, -1)", "(x * x) * 0")) fails Curved(curved)
+    and "{curved}" == "the product x * x at operand(0) is curved for any x"
+}
+
+test "an earlier branch keeps a curved product from being used, and an `or` doesn't" {
+  expect table_for("if x > 0 or x * max(x, 0) > 1 then 1 else 0") fails Curved(curved)
+    and "{curved}"
+      == "the product x * max(x, 0) at condition(0).operand(1).left is curved for x > 0"
+  expect "{table_for("if x > 0 then 1 else if x * max(x, 0) > 1 then 1 else 0")}"
+    == "x <= 0: 0\nx > 0: 1"
 }
 
 type Node = formula(Formula) | condition(Condition)

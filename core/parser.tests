@@ -1,3 +1,4 @@
+import ./flatten { flatten }
 import ./samples
 
 fn value(text: Str, x: Int) -> Text { "{parse(text).value_at(Fraction(x))}" }
@@ -37,6 +38,19 @@ test "what's printed reads back as the same function" (seed: Int) {
   original = samples.any_formula(seed)
   read_back = parse("{original}")
   for x in samples.grid() { expect read_back.value_at(x) == original.value_at(x) }
+}
+
+test "two minus signs are printed, and cancel when they're read back" {
+  twice = parse("-(-x)")
+  expect "{twice}" == "--x" and parse("--x") == :x
+  expect "{flatten(each(twice, parse("--x")))}" == "any x: x"
+}
+
+test "a divisor has to be a number other than zero, and is refused where it starts" {
+  (text, message) =
+    each(("x / 0,500", "can't divide by zero"), ("x / (1 + 0.2)", "can only divide by a number"))
+
+  expect parse(text) fails ParseError(error) and (error.message, error.column) == (message, 5)
 }
 
 test "a mistake is reported where it is" {
@@ -169,6 +183,12 @@ test "any other comma separates operands" {
   expect value("min(x, 2, 500)", 100) == "2"
   expect value("min(x, 2 ,500)", 100) == "2"
   expect value("min(x, 2,5)", 100) == "2"
+}
+
+test "a decimal comma separates operands too" {
+  formula = parse("min(0,03 * x, 25)")
+  expect "{formula}" == "min(0, 3 * x, 25)"
+  expect "{flatten(formula)}" == "x < 0: 3 * x\nx >= 0: 0"
 }
 
 test "a mistake before a refused comma is the one that's reported" {

@@ -125,6 +125,17 @@ test "levelling leaves the inputs outside the range alone" {
   expect levelled.value_at(Fraction(16)) == Fraction(6)
 }
 
+test "levelling down can leave a drop at the start of the range" {
+  levelled = table_for(freight).levelled_down(from_to(90, 200))
+  expect "{levelled}" == """
+    x < 90: 5 * x
+    90 <= x < 100: 400
+    100 <= x < 500: 4 * x
+    x >= 500: 3 * x
+    """
+  expect "{levelled.jumps()[0]}" == "at 90: 450 just below, 400 there, 400 just above"
+}
+
 test "a falling piece is levelled up to a value that it only approaches" {
   expect table_for(two_slopes).levelled_up(from_to(-1, 1))
     == table_for("if x < -1 then -x else if x <= 0 then 1 else if x <= 1 then 10 else 10 - x")
