@@ -8,7 +8,7 @@ import ./fraction { Fraction }
 import ./interval { Interval }
 import ./joins { absolute, join_all, product, values_at }
 import ./line { Line }
-import ./rational { Rational, product_of, whole }
+import ./rational { Rational, product_of }
 import ./region { Region }
 import ./scope { Scope }
 import ./tables { Curve, Table }
@@ -164,19 +164,19 @@ fn table_of_cases(branches: [Branch], otherwise: Formula, used: Scope) -> Table 
   var chain = Chain()
   for at, branch in branches {
     invariant every x: Rational {
-      if used.has(x) { (chain.taken(x) is none) == skips(branches, 0, at, x) }
+      if used.has(x) { (chain.taken(x) is none) == skips(branches, at, x) }
     }
 
     invariant every x: Rational {
       every done in 0..at {
-        if used.has(x) and skips(branches, 0, done, x) and branches[done].condition.is_met(x) {
+        if used.has(x) and skips(branches, done, x) and branches[done].condition.is_met(x) {
           chain.taken(x) == branches[done].value.meaning(x)
         }
       }
     }
 
     invariant every curved: Curved {
-      not (curved.is_in_chain(branches, 0, at) and used.has_all(curved.stretch))
+      not (curved.is_in_chain(branches, at) and used.has_all(curved.stretch))
     }
 
     reached = used.past(chain)

@@ -2,7 +2,7 @@
 // compiled.
 
 import ./line { Line }
-import ./rational { Rational, commutes, times_associates, times_distributes, whole, zero_and_one }
+import ./rational { Rational, commutes, times_associates, times_distributes, whole }
 
 // A polynomial is `scale` times what you get by starting from 1 and applying each term in turn. Its
 // degree is the number of terms, unless the scale is 0.

@@ -68,9 +68,9 @@ spec fn Part.child(self, step: Step, x: Rational) -> Part? {
     (:formula(:sum(parts) | :product(parts)), :operand(at)) => :formula(try parts.get(at))
     (:formula(:min(parts) | :max(parts)), :operand(at)) => :formula(try parts.get(at))
     (:formula(:negated(inner) | :abs(inner)), :inner) => :formula(inner)
-    (:formula(:cases(branches, otherwise)), :otherwise) if skips(branches, 0, branches.size, x) =>
+    (:formula(:cases(branches, otherwise)), :otherwise) if skips(branches, branches.size, x) =>
       :formula(otherwise)
-    (:formula(:cases(branches, _)), _) => branch_part(branches, 0, step, x)
+    (:formula(:cases(branches, _)), _) => branch_part(branches, step, x)
     (:condition(:all_of(parts) | :any_of(parts)), :operand(at)) => :condition(try parts.get(at))
     (:condition(:opposite(inner)), :inner) => :condition(inner)
     (:condition(:compare(left, _, _)), :left) => :formula(left)
@@ -79,18 +79,18 @@ spec fn Part.child(self, step: Step, x: Rational) -> Part? {
   }
 }
 
-// A condition is used if none since `from` has held, and its value is used if it then holds.
-spec fn branch_part(branches: [Branch], from: Int, step: Step, x: Rational) -> Part? {
+// A condition is used if no earlier one holds, and its value is used if it then holds.
+spec fn branch_part(branches: [Branch], step: Step, x: Rational) -> Part? {
   (:condition(at) | :value(at)) = step else return none
   branch = try branches.get(at)
-  if not skips(branches, from, at, x) { return none }
+  if not skips(branches, at, x) { return none }
   if step is :condition(_) { return :condition(branch.condition) }
   if branch.condition.is_met(x) { :formula(branch.value) } else { none }
 }
 
-// None of the conditions in `from..to` holds at x.
-spec fn skips(branches: [Branch], from: Int, to: Int, x: Rational) -> Bool {
+// None of the first `count` conditions holds at x.
+spec fn skips(branches: [Branch], count: Int, x: Rational) -> Bool {
   every at, branch in branches {
-    if from <= at < to { not branch.condition.is_met(x) }
+    if at < count { not branch.condition.is_met(x) }
   }
 }

@@ -24,23 +24,23 @@ spec fn Curved.is_in_part(self, parts: [Condition]) -> Bool {
     and @rest().is_in(:condition(each))
 }
 
-// It's in a branch in `from..to`, and none of those before it is taken on the stretch.
-spec fn Curved.is_in_chain(self, branches: [Branch], from: Int, to: Int) -> Bool {
+// It's in one of the first `count` branches, and none before that one is taken on the stretch.
+spec fn Curved.is_in_chain(self, branches: [Branch], count: Int) -> Bool {
   step = @path.first() else return false
   (:condition(at) | :value(at)) = step else return false
   branch = branches.get(at) else return false
-  from <= at < to
+  at < count
     and @rest()
       .is_in(if step is :value(_) { :formula(branch.value) } else { :condition(branch.condition) })
     and every x: Rational {
-      if @stretch.covers(x) { branch_part(branches, from, step, x) is not none }
+      if @stretch.covers(x) { branch_part(branches, step, x) is not none }
     }
 }
 
 spec fn Curved.is_in_cases(self, branches: [Branch], otherwise: Formula) -> Bool {
-  @is_in_chain(branches, 0, branches.size)
+  @is_in_chain(branches, branches.size)
     or (@is_under(:otherwise, :formula(otherwise)) and every x: Rational {
-      if @stretch.covers(x) { skips(branches, 0, branches.size, x) }
+      if @stretch.covers(x) { skips(branches, branches.size, x) }
     })
 }
 
@@ -111,8 +111,6 @@ proof fn has_no_table(node: Formula, stretch: Interval, function: Table) {
   }
 }
 
-const zero = Fraction(0)
-
 // A formula that's made of lines is never refused.
 internal proof fn Curved.is_not_in_lines(self, node: Formula) {
   require node.is_made_of_lines()
@@ -129,7 +127,7 @@ internal proof fn Curved.is_not_in_lines(self, node: Formula) {
       @rest().is_not_in_lines(part)
     }
     :product(factors) => if factors[0] is :number(slope) {
-      has_no_table(node, @stretch, Table.straight(Line { slope, intercept: zero }))
+      has_no_table(node, @stretch, Table.straight(Line { slope, intercept: Fraction(0) }))
     }
   }
 }

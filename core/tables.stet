@@ -19,7 +19,7 @@ import ./flatten { flatten }
 import ./formula { Branch, Condition, Formula, Operands }
 import ./fraction { Fraction }
 import ./interval { Bound, Interval, are_disjoint, are_separate, covering }
-import ./joins { Join, join }
+import ./joins { join }
 import ./line { Line }
 import ./rational { Rational, whole }
 import ./region { Region }
