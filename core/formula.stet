@@ -144,8 +144,8 @@ pub fn Formula.value_at(self, x: Fraction) -> Fraction {
     }
     :sum(terms) => sum_at(terms, x)
     :product(factors) => product_at(factors, x)
-    :min(operands) => extreme_at(operands, :less, x)
-    :max(operands) => extreme_at(operands, :greater, x)
+    :min(operands) => min_or_max_at(operands, :less, x)
+    :max(operands) => min_or_max_at(operands, :greater, x)
     :cases(branches, otherwise) => {
       for at, branch in branches {
         invariant every earlier in branches[..at] { not earlier.condition.is_met(x.exact()) }
@@ -186,7 +186,7 @@ fn product_at(factors: [Formula], x: Fraction) -> Fraction {
   total
 }
 
-fn extreme_at(operands: Operands, is_better: Comparison, x: Fraction) -> Fraction {
+fn min_or_max_at(operands: Operands, is_better: Comparison, x: Fraction) -> Fraction {
   spec values = operands.map(operand => operand.meaning(x.exact()))
   claim if is_better == :less { result.exact() == least_of(values) }
   claim if is_better == :greater { result.exact() == greatest_of(values) }

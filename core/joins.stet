@@ -71,13 +71,13 @@ internal fn join(left: Table, how: Join, right: Table) -> Table {
 
   match how {
     :sum => left.add(right)
-    :min => extreme(left, :less, right)
-    :max => extreme(left, :greater, right)
+    :min => better_of(left, :less, right)
+    :max => better_of(left, :greater, right)
   }
 }
 
 // Follows `left` where it compares with `right` in this way, and `right` everywhere else.
-fn extreme(left: Table, is_better: Comparison, right: Table) -> Table {
+fn better_of(left: Table, is_better: Comparison, right: Table) -> Table {
   claim every x: Rational {
     result.meaning(x)
       == if is_better.accepts(left.meaning(x).order(right.meaning(x))) {

@@ -33,14 +33,14 @@ fn Table.propose_caps(self) -> Formula? {
     at => @line_after(at).slope.compare(@line_after(at + 1).slope) < 0,
   )
   first_is_up = bends_up.first() else return lines[0]
-  turn = bends_up.find(not first_is_up) else return extreme_of(lines, first_is_up)
+  turn = bends_up.find(not first_is_up) else return min_or_max(lines, first_is_up)
   if bends_up[turn..].has(first_is_up) { return none }
 
-  inner = extreme_of(copy lines[..turn + 1], first_is_up)
-  extreme_of([inner] + lines[turn + 1..], not first_is_up)
+  inner = min_or_max(copy lines[..turn + 1], first_is_up)
+  min_or_max([inner] + lines[turn + 1..], not first_is_up)
 }
 
-fn extreme_of(take operands: Operands, is_max: Bool) -> Formula {
+fn min_or_max(take operands: Operands, is_max: Bool) -> Formula {
   claim result.is_made_of_lines() == every operand in old operands { operand.is_made_of_lines() }
 
   if is_max { :max(operands) } else { :min(operands) }
