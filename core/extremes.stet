@@ -30,32 +30,32 @@ EmptyRange is Shown {
   fn text(self) -> Text { "the range {@range} has no input in it" }
 }
 
-// Some input in the range gives more than the level, if the direction is up, or less if it's down.
+// Some input in the range gives more than the height, if the direction is up, or less if it's down.
 internal spec fn Table.goes_past(
   self,
   range: Interval,
   direction: Direction,
-  level: Rational,
+  height: Rational,
 ) -> Bool {
   opaque
-  any x: Rational { range.covers(x) and direction.precedes(level, @meaning(x)) }
+  any x: Rational { range.covers(x) and direction.precedes(height, @meaning(x)) }
 }
 
-// The range goes past every level that's short of the limit, and past no other.
+// The range goes past every height that's short of the limit, and past no other.
 internal spec fn Table.has_limit(
   self,
   range: Interval,
   direction: Direction,
   limit: Fraction?,
 ) -> Bool {
-  every level: Rational {
-    @goes_past(range, direction, level) == is_short_of(direction, level, limit)
+  every height: Rational {
+    @goes_past(range, direction, height) == is_short_of(direction, height, limit)
   }
 }
 
-// Every level is short of a limit that's none.
-internal spec fn is_short_of(direction: Direction, level: Rational, limit: Fraction?) -> Bool {
-  if limit is some(value) { direction.precedes(level, value.exact()) } else { true }
+// Every height is short of a limit that's none.
+internal spec fn is_short_of(direction: Direction, height: Rational, limit: Fraction?) -> Bool {
+  if limit is some(value) { direction.precedes(height, value.exact()) } else { true }
 }
 
 internal spec fn Table.has_extreme(
@@ -103,8 +103,8 @@ fn Table.extreme(self, range: Interval, direction: Direction) -> Extreme {
   claim @has_extreme(range, direction, result)
 
   section = @section(range)
-  prove every level: Rational {
-    section.goes_past(range, direction, level) == @goes_past(range, direction, level)
+  prove every height: Rational {
+    section.goes_past(range, direction, height) == @goes_past(range, direction, height)
   }
 
   value = section.limit(range, direction) else return :unbounded
@@ -134,10 +134,10 @@ fn Table.limit(self, range: Interval, direction: Direction) -> Fraction? {
 // The same for one piece.
 fn Piece.limit(self, direction: Direction) -> Fraction? {
   proved require @interval.is_inhabited()
-  claim every level: Rational {
-    @goes_past(direction, level) == is_short_of(direction, level, result)
+  claim every height: Rational {
+    @goes_past(direction, height) == is_short_of(direction, height, result)
   } by {
-    @has_limit(direction, level)
+    @has_limit(direction, height)
   }
 
   if @line.is_flat() { return @line.intercept }

@@ -18,17 +18,17 @@ Endless is Shown {
   }
 }
 
-// Some input in the range that's x, or comes before it, has a value that's past the level.
+// Some input in the range that's x, or comes before it, has a value that's past the height.
 internal spec fn Table.goes_past_by(
   self,
   range: Interval,
   direction: Direction,
   x: Rational,
-  level: Rational,
+  height: Rational,
 ) -> Bool {
   opaque
   any y: Rational {
-    range.covers(y) and not direction.precedes(x, y) and direction.precedes(level, @meaning(y))
+    range.covers(y) and not direction.precedes(x, y) and direction.precedes(height, @meaning(y))
   }
 }
 
@@ -42,9 +42,10 @@ internal spec fn Table.levels_to(
 ) -> Bool {
   opaque
   (every x: Rational { range.covers(x) or levelled.meaning(x) == @meaning(x) })
-    and every x: Rational, level: Rational {
+    and every x: Rational, height: Rational {
       if range.covers(x) {
-        @goes_past_by(range, direction, x, level) == direction.precedes(level, levelled.meaning(x))
+        @goes_past_by(range, direction, x, height)
+          == direction.precedes(height, levelled.meaning(x))
       }
     }
 }
@@ -57,7 +58,7 @@ internal spec fn Table.is_endless_at(
   x: Rational,
 ) -> Bool {
   opaque
-  range.covers(x) and every level: Rational { @goes_past_by(range, direction, x, level) }
+  range.covers(x) and every height: Rational { @goes_past_by(range, direction, x, height) }
 }
 
 // The other table never falls within the range, and moves the values there only in this direction.
@@ -153,9 +154,9 @@ fn Table.levelled(self, range: Interval, direction: Direction) -> Table? {
     }
   }
 
-  prove every x: Rational, level: Rational {
+  prove every x: Rational, height: Rational {
     if range.covers(x) {
-      @goes_past_by(range, direction, x, level) == direction.precedes(level, further.meaning(x))
+      @goes_past_by(range, direction, x, height) == direction.precedes(height, further.meaning(x))
     }
   }
 

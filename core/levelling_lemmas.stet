@@ -17,31 +17,31 @@ spec fn are_in_turn(pieces: [Piece], direction: Direction) -> Bool {
 // At each of the mark's inputs, the range has gone as far as the mark or that input's own value.
 spec fn Table.has_mark(self, range: Interval, direction: Direction, mark: Piece) -> Bool {
   opaque
-  every x: Rational, level: Rational {
+  every x: Rational, height: Rational {
     if mark.interval.covers(x) {
-      @goes_past_by(range, direction, x, level)
-        == (direction.precedes(level, mark.line.meaning(x))
-          or direction.precedes(level, @meaning(x)))
+      @goes_past_by(range, direction, x, height)
+        == (direction.precedes(height, mark.line.meaning(x))
+          or direction.precedes(height, @meaning(x)))
     }
   }
 }
 
-spec fn Piece.goes_past_by(self, direction: Direction, x: Rational, level: Rational) -> Bool {
+spec fn Piece.goes_past_by(self, direction: Direction, x: Rational, height: Rational) -> Bool {
   opaque
   any y: Rational {
     @interval.covers(y)
       and not direction.precedes(x, y)
-      and direction.precedes(level, @line.meaning(y))
+      and direction.precedes(height, @line.meaning(y))
   }
 }
 
 // Up to x, a piece goes furthest either at its start or at x.
-proof fn Piece.goes_furthest_by(self, direction: Direction, x: Rational, level: Rational) {
+proof fn Piece.goes_furthest_by(self, direction: Direction, x: Rational, height: Rational) {
   require @interval.covers(x)
-  claim @goes_past_by(direction, x, level)
-    == (direction.precedes(level, @line.meaning(x))
+  claim @goes_past_by(direction, x, height)
+    == (direction.precedes(height, @line.meaning(x))
       or if direction.start_of(@interval).place() is some(start) {
-        direction.precedes(level, @line.meaning(start))
+        direction.precedes(height, @line.meaning(start))
       } else {
         @line.slope.exact().sign() < 0
       })
@@ -63,13 +63,13 @@ proof fn Piece.goes_furthest_by(self, direction: Direction, x: Rational, level: 
       @line.moves_with_slope(start, y)
     }
 
-    near = if start == x { x } else { @line.near(start, x, level) }
+    near = if start == x { x } else { @line.near(start, x, height) }
     prove @interval.covers(near) and not direction.precedes(x, near)
-    prove if direction.precedes(level, @line.meaning(start)) {
-      direction.precedes(level, @line.meaning(near))
+    prove if direction.precedes(height, @line.meaning(start)) {
+      direction.precedes(height, @line.meaning(near))
     }
   } else if @line.slope.exact().sign() < 0 {
-    crossing = @line.input_for(level)
+    crossing = @line.input_for(height)
     far = if direction == :up {
       rational.below(crossing.min(x))
     } else {
@@ -79,7 +79,7 @@ proof fn Piece.goes_furthest_by(self, direction: Direction, x: Rational, level: 
     @line.moves_with_slope(crossing, far)
     prove @interval.covers(far)
       and not direction.precedes(x, far)
-      and direction.precedes(level, @line.meaning(far))
+      and direction.precedes(height, @line.meaning(far))
   }
 }
 
@@ -91,13 +91,13 @@ proof fn Table.goes_past_by_pieces(
   direction: Direction,
   at: Int,
   x: Rational,
-  level: Rational,
+  height: Rational,
 ) {
   require @is_made_of(pieces, range), are_in_turn(pieces, direction)
   require 0 <= at < pieces.size, pieces[at].interval.covers(x)
-  claim @goes_past_by(range, direction, x, level)
-    == (pieces[at].goes_past_by(direction, x, level)
-      or any each in pieces[..at] { each.goes_past(direction, level) })
+  claim @goes_past_by(range, direction, x, height)
+    == (pieces[at].goes_past_by(direction, x, height)
+      or any each in pieces[..at] { each.goes_past(direction, height) })
 
   prove every other in 0..pieces.size {
     every y: Rational {
@@ -131,22 +131,23 @@ proof fn Table.mark_is_right(
   prove at == 0 or direction.start_of(piece.interval) is not :unbounded
 
   if piece.mark(direction, record) is some(mark) {
-    prove every x: Rational, level: Rational {
+    prove every x: Rational, height: Rational {
       if piece.interval.covers(x) {
-        @goes_past_by(range, direction, x, level)
-          == (direction.precedes(level, mark.meaning(x)) or direction.precedes(level, @meaning(x)))
+        @goes_past_by(range, direction, x, height)
+          == (direction.precedes(height, mark.meaning(x))
+            or direction.precedes(height, @meaning(x)))
       }
     } by {
-      @goes_past_by_pieces(pieces, range, direction, at, x, level)
-      piece.goes_furthest_by(direction, x, level)
+      @goes_past_by_pieces(pieces, range, direction, at, x, height)
+      piece.goes_furthest_by(direction, x, height)
     }
   } else {
-    prove every x: Rational, level: Rational {
-      if range.covers(x) { @goes_past_by(range, direction, x, level) }
+    prove every x: Rational, height: Rational {
+      if range.covers(x) { @goes_past_by(range, direction, x, height) }
     } by {
       member = piece.interval.member()
       early = if direction.precedes(x, member) { x } else { member }
-      piece.goes_furthest_by(direction, early, level)
+      piece.goes_furthest_by(direction, early, height)
     }
   }
 }

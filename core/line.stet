@@ -11,7 +11,7 @@ pub spec fn Line.meaning(self, x: Rational) -> Rational {
   @slope.exact().times(x).plus(@intercept.exact())
 }
 
-internal spec fn Line.is_level(self) -> Bool { @slope.exact() == whole(0) }
+internal spec fn Line.is_constant(self) -> Bool { @slope.exact() == whole(0) }
 
 internal proof fn Line.is_set_by_two_points(self, other: Line, u: Rational, v: Rational) {
   require u != v, @meaning(u) == other.meaning(u), @meaning(v) == other.meaning(v)
@@ -60,7 +60,7 @@ internal proof fn Line.moves_with_slope(self, a: Rational, b: Rational) {
 internal spec fn Line.input_for(self, value: Rational) -> Rational {
   opaque
 
-  require not @is_level()
+  require not @is_constant()
   claim @meaning(result) == value
 
   rest = value.minus(@intercept.exact())
@@ -74,15 +74,15 @@ internal spec fn Line.input_for(self, value: Rational) -> Rational {
   x
 }
 
-// An input between x and `far` that's so near x that the line is still on the same side of `level`.
-internal spec fn Line.near(self, x: Rational, far: Rational, level: Rational) -> Rational {
+// An input between x and `far`, so near x that the line is still on the same side of `height`.
+internal spec fn Line.near(self, x: Rational, far: Rational, height: Rational) -> Rational {
   opaque
 
   require x != far
   claim x.min(far).is_below(result) and result.is_below(x.max(far))
-  claim @meaning(x) == level or @meaning(result).order(level) == @meaning(x).order(level)
+  claim @meaning(x) == height or @meaning(result).order(height) == @meaning(x).order(height)
 
-  crossing = if @is_level() { far } else { @input_for(level) }
+  crossing = if @is_constant() { far } else { @input_for(height) }
   end = if crossing.order(x) == far.order(x) and far.order(crossing) == far.order(x) {
     crossing
   } else {
@@ -99,7 +99,7 @@ internal spec fn Line.near(self, x: Rational, far: Rational, level: Rational) ->
 }
 
 pub fn Line.flat(take value: Fraction) -> Line {
-  claim result.is_level() and result.intercept == old value
+  claim result.is_constant() and result.intercept == old value
   claim every x: Rational { result.meaning(x) == (old value).exact() }
 
   Line { slope: Fraction(0), intercept: value }
@@ -139,8 +139,11 @@ internal fn Line.scaled(self, factor: Fraction) -> Line {
 
 // Returns none if both lines slope, since their product is then curved.
 internal fn Line.mul(self, other: Line) -> Line? {
-  claim (result is none) == (not @is_level() and not other.is_level())
-  claim if @is_level() and other.is_level() { result is some(product) and product.is_level() }
+  claim (result is none) == (not @is_constant() and not other.is_constant())
+  claim if @is_constant() and other.is_constant() {
+    result is some(product) and product.is_constant()
+  }
+
   claim every x: Rational {
     if result is some(product) { product.meaning(x) == @meaning(x).times(other.meaning(x)) }
   }
@@ -151,7 +154,7 @@ internal fn Line.mul(self, other: Line) -> Line? {
 
 // Returns where the line crosses zero, or none if it's flat.
 internal fn Line.root(self) -> Fraction? {
-  claim (result is none) == @is_level()
+  claim (result is none) == @is_constant()
   claim every x: Rational {
     if result is some(root) {
       @meaning(x).sign() == x.order(root.exact()) * @slope.exact().sign()

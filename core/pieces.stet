@@ -49,7 +49,7 @@ pub fn Table.pieces(self) -> List<Piece> {
   }
 
   claim if @is_stepped() {
-    every each in result { each.line.is_level() }
+    every each in result { each.line.is_constant() }
   }
 
   var pieces = List<Piece>(), low = Bound.unbounded
@@ -65,7 +65,7 @@ pub fn Table.pieces(self) -> List<Piece> {
     invariant every each in pieces { each.interval.precedes(Interval { low, high: :unbounded }) }
     invariant if pieces.last() is some(last) { last.is_off(last_line(@first, @breakpoints[..at])) }
     invariant if @is_stepped() {
-      every each in pieces { each.line.is_level() }
+      every each in pieces { each.line.is_constant() }
     }
 
     proof {

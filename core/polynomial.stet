@@ -32,10 +32,10 @@ internal spec fn Polynomial.one() -> Polynomial {
 internal spec fn Polynomial.times(self, factor: Line) -> Polynomial {
   opaque
 
-  claim result.terms.size == @terms.size + if factor.is_level() { 0 } else { 1 }
+  claim result.terms.size == @terms.size + if factor.is_constant() { 0 } else { 1 }
   claim every x: Rational { result.meaning(x) == @meaning(x).times(factor.meaning(x)) } by {
     inner = applied(@terms, x)
-    if factor.is_level() {
+    if factor.is_constant() {
       times_associates(inner, @scale, factor.intercept.exact())
     } else {
       root = factor.input_for(whole(0))
@@ -45,7 +45,7 @@ internal spec fn Polynomial.times(self, factor: Line) -> Polynomial {
     }
   }
 
-  if factor.is_level() {
+  if factor.is_constant() {
     return Polynomial { scale: @scale.times(factor.intercept.exact()), terms: @terms }
   }
 

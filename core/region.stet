@@ -228,7 +228,7 @@ internal fn Region.intervals(self) -> List<Interval> {
 proof fn Region.parts_are_apart(self, piece: Piece, next: Piece, later: Piece) {
   require every each in [piece, next, later] {
     @indicator.follows(each.line, each.interval)
-      and each.line.is_level()
+      and each.line.is_constant()
       and each.interval.is_inhabited()
   }
 

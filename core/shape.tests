@@ -14,7 +14,7 @@ test "a jump has the values below, on and above its input" {
   expect "{table_for(text).jumps()}" == jumps
 }
 
-test "a flat stretch has each end that's at its level" {
+test "a flat stretch includes each end that gives its value" {
   (text, stretches) = each(
     ("3", "[any x]"),
     ("min(max(x, 0), 5)", "[x <= 0, x >= 5]"),

@@ -55,7 +55,7 @@ pub spec fn Breakpoint.meaning(self, x: Rational) -> Rational {
 
 // Every line in the table is flat.
 internal spec fn Table.is_stepped(self) -> Bool {
-  @first.is_level() and every point in @breakpoints { point.after.is_level() }
+  @first.is_constant() and every point in @breakpoints { point.after.is_constant() }
 }
 
 spec fn last_line(first: Line, points: [Breakpoint]) -> Line {
@@ -141,7 +141,7 @@ fn Table.has_breakpoint(self, index: Size, x: Fraction) -> Bool {
 // Makes the function follow `point` from its input onward, and leaves it alone below that.
 // Every breakpoint is added here, which is what keeps a table in its one form.
 internal fn Table.set_from(edit self, take point: Breakpoint) {
-  claim if (old self).is_stepped() and (old point).after.is_level() { @is_stepped() }
+  claim if (old self).is_stepped() and (old point).after.is_constant() { @is_stepped() }
   claim every x: Rational {
     @meaning(x)
       == if x.is_below((old point).x.exact()) {
@@ -165,7 +165,7 @@ internal fn Table.set_from(edit self, take point: Breakpoint) {
 
 // Makes the function follow a line from this bound onward, and leaves it alone below that.
 internal fn Table.follow_from(edit self, low: Bound, after: Line) {
-  claim if (old self).is_stepped() and after.is_level() { @is_stepped() }
+  claim if (old self).is_stepped() and after.is_constant() { @is_stepped() }
   claim every x: Rational {
     @meaning(x) == if low.allows_above(x) { after.meaning(x) } else { (old self).meaning(x) }
   }
@@ -186,8 +186,8 @@ internal spec fn Curve.is_proper(self) -> Bool {
   @stretch.is_stretch()
     and @stretch.low is not :closed(_)
     and @stretch.high is not :closed(_)
-    and not @left.is_level()
-    and not @right.is_level()
+    and not @left.is_constant()
+    and not @right.is_constant()
 }
 
 internal spec fn Curve.is_between(self, left: Table, right: Table) -> Bool {
@@ -241,8 +241,12 @@ fn Operation.on_values(self, left: Fraction, right: Fraction) -> Fraction {
 }
 
 fn Operation.on_lines(self, left: Line, right: Line) -> Line? {
-  claim (result is none) == (self == :multiply and not left.is_level() and not right.is_level())
-  claim if left.is_level() and right.is_level() { result is some(joined) and joined.is_level() }
+  claim (result is none)
+    == (self == :multiply and not left.is_constant() and not right.is_constant())
+  claim if left.is_constant() and right.is_constant() {
+    result is some(joined) and joined.is_constant()
+  }
+
   claim every x: Rational {
     if result is some(joined) {
       joined.meaning(x) == @apply(left.meaning(x), right.meaning(x))
@@ -319,7 +323,7 @@ fn combine(left: Table, operation: Operation, right: Table) -> Table fails Curve
     }
 
     // Without this step, the proof takes several times as long.
-    prove if left.is_stepped() and right.is_stepped() { after.is_level() }
+    prove if left.is_stepped() and right.is_stepped() { after.is_constant() }
     combined.set_from(Breakpoint { x, value, after })
   }
 
@@ -335,7 +339,7 @@ fn next_breakpoint(left: Table, i: Size, right: Table, j: Size) -> Fraction? {
 // The curve that runs from `low` to the next breakpoint.
 fn curve(take low: Bound, left: Table, i: Size, right: Table, j: Size) -> Curve {
   proved require left.has_in_gap(i, low) and right.has_in_gap(j, low)
-  claim if not left.gap_line(i).is_level() and not right.gap_line(j).is_level() {
+  claim if not left.gap_line(i).is_constant() and not right.gap_line(j).is_constant() {
     result.is_between(left, right)
   } by {
     left.follows_gap(i)
