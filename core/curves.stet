@@ -81,9 +81,9 @@ proof fn no_line_fits(
 
   // We keep clear of the left line's root, so the start is 1 throughout.
   root = curve.left.input_for(whole(0))
-  limit = if low.is_below(root) { high.min(root) } else { high }
+  end = if low.is_below(root) { high.min(root) } else { high }
   prove every x: Rational {
-    if low.is_below(x) and x.is_below(limit) {
+    if low.is_below(x) and x.is_below(end) {
       curve.stretch.covers(x) and start.meaning(x) == whole(1)
     }
   } by {
@@ -92,7 +92,7 @@ proof fn no_line_fits(
 
   both = Polynomial.one().times(curve.left).times(curve.right)
   if run_along(factors, straight, low, high) {
-    stays_curved(both, factors, at + 1, straight, low, limit)
+    stays_curved(both, factors, at + 1, straight, low, end)
   }
 }
 

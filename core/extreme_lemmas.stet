@@ -25,7 +25,7 @@ proof fn Table.goes_past_in_a_piece(self, pieces: [Piece], range: Interval, dire
 }
 
 // A piece that slopes goes furthest at one of its ends.
-proof fn Piece.has_limit(self, direction: Direction, height: Rational) {
+proof fn Piece.goes_furthest_at_an_end(self, direction: Direction, height: Rational) {
   require @interval.is_inhabited()
 
   spec end = if @line.slope.exact().sign() < 0 {

@@ -41,21 +41,21 @@ internal spec fn Table.goes_past(
   any x: Rational { range.covers(x) and direction.precedes(height, @meaning(x)) }
 }
 
-// The range goes past every height that's short of the limit, and past no other.
-internal spec fn Table.has_limit(
+// The range goes past every height that's short of `furthest`, and past no other.
+internal spec fn Table.has_furthest(
   self,
   range: Interval,
   direction: Direction,
-  limit: Fraction?,
+  furthest: Fraction?,
 ) -> Bool {
   every height: Rational {
-    @goes_past(range, direction, height) == is_short_of(direction, height, limit)
+    @goes_past(range, direction, height) == is_short_of(direction, height, furthest)
   }
 }
 
-// Every height is short of a limit that's none.
-internal spec fn is_short_of(direction: Direction, height: Rational, limit: Fraction?) -> Bool {
-  if limit is some(value) { direction.precedes(height, value.exact()) } else { true }
+// If `furthest` is none there's no bound, and every height is short of it.
+internal spec fn is_short_of(direction: Direction, height: Rational, furthest: Fraction?) -> Bool {
+  if furthest is some(value) { direction.precedes(height, value.exact()) } else { true }
 }
 
 internal spec fn Table.has_extreme(
@@ -66,13 +66,13 @@ internal spec fn Table.has_extreme(
 ) -> Bool {
   opaque
   match extreme {
-    :reached(value, inputs) => @has_limit(range, direction, value)
+    :reached(value, inputs) => @has_furthest(range, direction, value)
       and @gives_at(range, value.exact(), inputs)
       and inputs.size > 0
-    :approached(value) => @has_limit(range, direction, value) and every x: Rational {
+    :approached(value) => @has_furthest(range, direction, value) and every x: Rational {
       if range.covers(x) { @meaning(x) != value.exact() }
     }
-    :unbounded => @has_limit(range, direction, none)
+    :unbounded => @has_furthest(range, direction, none)
   }
 }
 
@@ -107,15 +107,15 @@ fn Table.extreme(self, range: Interval, direction: Direction) -> Extreme {
     section.goes_past(range, direction, height) == @goes_past(range, direction, height)
   }
 
-  value = section.limit(range, direction) else return :unbounded
+  value = section.furthest(range, direction) else return :unbounded
   inputs = section.solve_within(range, value)
   if inputs.is_empty() { :approached(value) } else { :reached(value, inputs) }
 }
 
 // The furthest value that the range reaches or approaches, or none if there's no bound.
-fn Table.limit(self, range: Interval, direction: Direction) -> Fraction? {
+fn Table.furthest(self, range: Interval, direction: Direction) -> Fraction? {
   proved require range.is_inhabited()
-  claim @has_limit(range, direction, result)
+  claim @has_furthest(range, direction, result)
 
   pieces = @pieces_within(range)
   proof @goes_past_in_a_piece(pieces, range, direction)
@@ -125,19 +125,19 @@ fn Table.limit(self, range: Interval, direction: Direction) -> Fraction? {
     invariant (record is none) == (at == 0)
     invariant is_record_of(pieces[..at], direction, record)
 
-    record = direction.further(record, try piece.limit(direction))
+    record = direction.further(record, try piece.furthest(direction))
   }
 
   record
 }
 
 // The same for one piece.
-fn Piece.limit(self, direction: Direction) -> Fraction? {
+fn Piece.furthest(self, direction: Direction) -> Fraction? {
   proved require @interval.is_inhabited()
   claim every height: Rational {
     @goes_past(direction, height) == is_short_of(direction, height, result)
   } by {
-    @has_limit(direction, height)
+    @goes_furthest_at_an_end(direction, height)
   }
 
   if @line.is_flat() { return @line.intercept }

@@ -195,8 +195,8 @@ fn Table.marks(self, range: Interval, direction: Direction) -> List<Piece>? {
     proof @mark_is_right(pieces, range, direction, at, record)
     marks.push(Piece { interval: piece.interval, line: try piece.mark(direction, record) })
 
-    // Only the last piece can still be without a limit.
-    limit = piece.limit(direction) else {
+    // Only the last piece can still have no furthest value.
+    furthest = piece.furthest(direction) else {
       prove at + 1 == pieces.size by {
         if at + 1 < pieces.size { prove direction.end_of(piece.interval) is not :unbounded }
       }
@@ -204,7 +204,7 @@ fn Table.marks(self, range: Interval, direction: Direction) -> List<Piece>? {
       break
     }
 
-    record = direction.further(record, limit)
+    record = direction.further(record, furthest)
   }
 
   prove are_in_turn(marks, direction)

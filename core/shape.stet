@@ -78,7 +78,7 @@ pub fn Table.jumps(self) -> List<Jump> {
 
     passage = @passage(at)
     proof {
-      @limits_at(at, passage.x.exact())
+      @nears_both_lines(at, passage.x.exact())
       @limit_is_unique(passage.x.exact(), -1, passage.from_left.exact(), passage.value.exact())
       @limit_is_unique(passage.x.exact(), 1, passage.from_right.exact(), passage.value.exact())
     }

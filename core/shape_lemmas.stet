@@ -51,7 +51,8 @@ proof fn Table.nears_gap_line(self, passed: Int, x: Rational, side: Int) {
   prove far.order(x) == side and @runs_along(@gap_line(passed), x, far)
 }
 
-proof fn Table.limits_at(self, at: Int, x: Rational) {
+// At a breakpoint, the function nears the line on each side, and has the breakpoint's own value.
+proof fn Table.nears_both_lines(self, at: Int, x: Rational) {
   require 0 <= at < @breakpoints.size, x == @breakpoints[at].x.exact()
   claim @nears(x, -1, @gap_line(at).meaning(x)) and @nears(x, 1, @gap_line(at + 1).meaning(x))
   claim @meaning(x) == @breakpoints[at].value.exact()
@@ -292,17 +293,17 @@ internal spec fn Table.line_above(self, x: Rational) -> Line {
   @gap_line(@gap_above(x))
 }
 
-// An input between x and `limit`, up to which the function keeps to that line.
-internal spec fn Table.end_above(self, x: Rational, limit: Rational) -> Rational {
+// An input between x and `ceiling`, up to which the function keeps to that line.
+internal spec fn Table.end_above(self, x: Rational, ceiling: Rational) -> Rational {
   opaque
 
-  require x.is_below(limit)
-  claim x.is_below(result) and result.is_below(limit)
+  require x.is_below(ceiling)
+  claim x.is_below(result) and result.is_below(ceiling)
   claim every y: Rational {
     if x.is_below(y) and y.is_below(result) { @meaning(y) == @line_above(x).meaning(y) }
   }
 
   proof @follows_gap(@gap_above(x))
 
-  rational.between(x, limit.min(@gap(@gap_above(x)).high.place() else limit))
+  rational.between(x, ceiling.min(@gap(@gap_above(x)).high.place() else ceiling))
 }
