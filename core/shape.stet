@@ -68,33 +68,33 @@ pub fn Table.jumps(self) -> List<Jump> {
   }
 
   var jumps = List<Jump>()
-  for at in 0..@breakpoints.size {
+  for at, point in @breakpoints {
     invariant every jump in jumps { @passes_as(jump) and not @is_continuous_at(jump.x.exact()) }
     invariant every jump in jumps { @is_before(at, jump.x.exact()) }
 
-    invariant every point in @breakpoints[..at] {
-      @is_continuous_at(point.x.exact()) or any jump in jumps { jump.x == point.x }
+    invariant every done in @breakpoints[..at] {
+      @is_continuous_at(done.x.exact()) or any jump in jumps { jump.x == done.x }
     }
 
-    passage = @passage(at)
+    (from_left, from_right) = @limits_at(at)
     proof {
-      @nears_both_lines(at, passage.x.exact())
-      @limit_is_unique(passage.x.exact(), -1, passage.from_left.exact(), passage.value.exact())
-      @limit_is_unique(passage.x.exact(), 1, passage.from_right.exact(), passage.value.exact())
+      @nears_both_lines(at, point.x.exact())
+      @limit_is_unique(point.x.exact(), -1, from_left.exact(), point.value.exact())
+      @limit_is_unique(point.x.exact(), 1, from_right.exact(), point.value.exact())
     }
 
-    if passage.from_left != passage.value or passage.value != passage.from_right {
-      jumps.push(passage)
+    if from_left != point.value or point.value != from_right {
+      jumps.push(Jump { x: point.x, from_left, value: point.value, from_right })
     }
   }
 
   jumps
 }
 
-// How the function passes through a breakpoint, whether or not it jumps there.
-fn Table.passage(self, at: Size) -> Jump {
-  Breakpoint { x, value, after } = @breakpoints[at]
-  Jump { x, from_left: @line_after(at).value_at(x), value, from_right: after.value_at(x) }
+// What the function nears just below a breakpoint, and just above it.
+fn Table.limits_at(self, at: Size) -> (Fraction, Fraction) {
+  point = @breakpoints[at]
+  (@line_after(at).value_at(point.x), point.after.value_at(point.x))
 }
 
 // Returns the longest stretches on which the value stays the same, from left to right. A stretch
@@ -216,10 +216,10 @@ fn Table.stretches(self, trend: Trend) -> List<Interval> {
       }
     }
 
-    passage = @passage(at)
+    (from_left, from_right) = @limits_at(at)
     fits_after = trend.fits(point.after)
-    joins_left = start is not none and trend.survives(passage.from_left, passage.value)
-    joins_right = fits_after and trend.survives(passage.value, passage.from_right)
+    joins_left = start is not none and trend.survives(from_left, point.value)
+    joins_right = fits_after and trend.survives(point.value, from_right)
     prove joins_left == @joins_left(trend, at) and joins_right == @joins_right(trend, at)
     proof {
       @passes_through(trend, at)
@@ -231,10 +231,10 @@ fn Table.stretches(self, trend: Trend) -> List<Interval> {
     if joins_left and joins_right { continue }
 
     if start is some(low) {
-      stretches.push(Interval { low, high: Bound.at(passage.x, joins_left) })
+      stretches.push(Interval { low, high: Bound.at(point.x, joins_left) })
     }
 
-    start = if fits_after { Bound.at(passage.x, joins_right) } else { none }
+    start = if fits_after { Bound.at(point.x, joins_right) } else { none }
   }
 
   if start is some(low) { stretches.push(Interval { low, high: :unbounded }) }
