@@ -1,6 +1,6 @@
 // The branches of a chain of conditions, which are joined into one table as they're flattened.
 
-import ./rational { Rational, whole }
+import ./rational { Rational, integer }
 import ./region { Region }
 import ./tables { Table }
 
@@ -12,7 +12,7 @@ internal type Chain { runs: List<Run> }
 // elsewhere it's the value of the first branch whose condition does.
 type Run { value: Table, unmet: Region, doublings: Int }
   claim every x: Rational {
-    if @unmet.has(x) { @value.meaning(x) == whole(0) }
+    if @unmet.has(x) { @value.meaning(x) == integer(0) }
   }
 
 // The value of the first branch whose condition holds at x, if there is one.

@@ -39,7 +39,11 @@ spec fn stops_at(start: Table, factors: [Table], at: Int, curve: Curve) -> Bool 
 spec fn marks_need(start: Table, factors: [Table], used: Region) -> Bool {
   every x: Rational {
     start.meaning(x)
-      == if used.has(x) and not values_at(factors, x).has(whole(0)) { whole(1) } else { whole(0) }
+      == if used.has(x) and not values_at(factors, x).has(integer(0)) {
+        integer(1)
+      } else {
+        integer(0)
+      }
   }
 }
 
@@ -48,7 +52,7 @@ proof fn is_curved_where_used(start: Table, factors: [Table], curve: Curve, used
   require any at in 0..factors.size { stops_at(start, factors, at, curve) }
   claim curve.is_proper() and curve_together(factors, curve.stretch)
   claim every x: Rational {
-    if curve.stretch.covers(x) and curve.left.meaning(x) != whole(0) { used.has(x) }
+    if curve.stretch.covers(x) and curve.left.meaning(x) != integer(0) { used.has(x) }
   }
 
   prove every at in 0..factors.size {
@@ -80,11 +84,11 @@ proof fn no_line_fits(
   claim not run_along(factors, straight, low, high)
 
   // We keep clear of the left line's root, so the start is 1 throughout.
-  root = curve.left.input_for(whole(0))
+  root = curve.left.input_for(integer(0))
   end = if low.is_below(root) { high.min(root) } else { high }
   prove every x: Rational {
     if low.is_below(x) and x.is_below(end) {
-      curve.stretch.covers(x) and start.meaning(x) == whole(1)
+      curve.stretch.covers(x) and start.meaning(x) == integer(1)
     }
   } by {
     curve.left.moves_with_slope(root, x)
@@ -106,7 +110,7 @@ spec fn matches(
 ) -> Bool {
   0 <= count <= factors.size and low.is_below(high) and every x: Rational {
     if low.is_below(x) and x.is_below(high) {
-      not values_at(factors, x).has(whole(0))
+      not values_at(factors, x).has(integer(0))
         and so_far.meaning(x) == product_of(values_at(factors, x)[..count])
     }
   }

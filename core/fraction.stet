@@ -1,7 +1,7 @@
 // Exact fractions of any size.
 
 import big { Integer, Nat }
-import ./rational { Rational, gcd, is_reduced, ratio, whole }
+import ./rational { Rational, gcd, integer, is_reduced, ratio }
 
 // A fraction is always in lowest terms, with a positive denominator, so `==` compares values.
 pub type Fraction { pub readonly numerator: Integer, pub readonly denominator: Integer }
@@ -27,7 +27,7 @@ pub type Denominator = Int where it != 0
 // `Fraction(5)` is five, and `Fraction(1, 3)` is a third.
 pub fn Fraction.new(numerator: Int, denominator: Denominator = 1) -> Fraction {
   claim result.exact().top * denominator == numerator * result.exact().bottom
-  claim if denominator == 1 { result.exact() == whole(numerator) }
+  claim if denominator == 1 { result.exact() == integer(numerator) }
 
   signed_ratio(Integer.from_int(numerator), Integer.from_int(denominator))
 }
@@ -54,7 +54,7 @@ fn signed_ratio(numerator: Integer, denominator: Integer) -> Fraction {
 }
 
 pub fn Fraction.is_zero(self) -> Bool {
-  claim result == (@exact() == whole(0))
+  claim result == (@exact() == integer(0))
 
   @numerator.is_zero()
 }
@@ -142,7 +142,7 @@ fn Fraction.mul_long(self, other: Fraction) -> Fraction {
 
 // Returns none if the divisor is zero.
 pub fn Fraction.div(self, divisor: Fraction) -> Fraction? {
-  claim (result is none) == (divisor.exact() == whole(0))
+  claim (result is none) == (divisor.exact() == integer(0))
   claim if result is some(fraction) { fraction.exact().times(divisor.exact()) == @exact() }
 
   if divisor.is_zero() { return none }
@@ -231,10 +231,10 @@ fn parse_unsigned(text: Str) -> Fraction? {
     return Fraction.from_integers(try parse_digits(top), try parse_digits(bottom))
   }
 
-  (whole, after_point) = text.cut('.')
+  (before_point, after_point) = text.cut('.')
   if after_point == "" { return none }
   places = after_point else ""
-  Fraction.from_integers(try parse_digits("{whole}{places}"), power_of_ten(places.size))
+  Fraction.from_integers(try parse_digits("{before_point}{places}"), power_of_ten(places.size))
 }
 
 fn parse_digits(digits: Str) -> Integer? {

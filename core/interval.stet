@@ -1,7 +1,7 @@
 // Unbroken ranges of inputs.
 
 import ./fraction { Fraction }
-import ./rational { Rational, above, below, between, whole }
+import ./rational { Rational, above, below, between, integer }
 
 // One end of an interval. A closed end belongs to the interval, and an open one doesn't.
 pub type Bound = unbounded | open(Fraction) | closed(Fraction)
@@ -110,7 +110,7 @@ internal spec fn Interval.sample(self) -> Rational {
     (some(low), some(high)) => between(low, high)
     (some(low), none) => above(low)
     (none, some(high)) => below(high)
-    (none, none) => whole(0)
+    (none, none) => integer(0)
   }
 }
 
@@ -138,7 +138,7 @@ internal spec fn Interval.member(self) -> Rational {
   require @is_inhabited()
   claim @covers(result)
 
-  if @is_stretch() { @sample() } else { @low.place() else whole(0) }
+  if @is_stretch() { @sample() } else { @low.place() else integer(0) }
 }
 
 pub fn Interval.point(x: Fraction) -> Interval { Interval { low: :closed(x), high: :closed(x) } }

@@ -7,7 +7,7 @@ import ./fraction { Fraction }
 import ./interval { Interval }
 import ./line { Line }
 import ./polynomial { Polynomial }
-import ./rational { Rational, greatest_of, least_of, product_of, sum_of, whole }
+import ./rational { Rational, greatest_of, integer, least_of, product_of, sum_of }
 import ./region { Region }
 import ./scope { Scope }
 import ./tables { Curve, Table }
@@ -48,7 +48,7 @@ proof fn Join.splits(self, values: [Rational], at: Int) {
 }
 
 proof fn zero_factor(values: [Rational]) {
-  claim values.has(whole(0)) == (product_of(values) == whole(0))
+  claim values.has(integer(0)) == (product_of(values) == integer(0))
 
   if values.last() is some(last) {
     zero_factor(values[..values.size - 1])
@@ -178,12 +178,12 @@ fn product_in_turn(factors: [Table], used: Scope) -> Table fails Curve {
     var needed = inputs
     for at, factor in factors {
       invariant every x: Rational {
-        if used.has(x) { needed.has(x) or values_at(factors, x).has(whole(0)) }
+        if used.has(x) { needed.has(x) or values_at(factors, x).has(integer(0)) }
       }
 
       invariant every x: Rational {
         if needed.has(x) {
-          used.has(x) and every done in factors[..at] { done.meaning(x) != whole(0) }
+          used.has(x) and every done in factors[..at] { done.meaning(x) != integer(0) }
         }
       }
 
@@ -204,7 +204,7 @@ fn trimmed(take curve: Curve, used: Region) -> Curve {
   claim result.stretch.is_stretch()
   claim every x: Rational {
     if result.stretch.covers(x) {
-      (old curve).stretch.covers(x) and (used.has(x) or (old curve).left.meaning(x) != whole(0))
+      (old curve).stretch.covers(x) and (used.has(x) or (old curve).left.meaning(x) != integer(0))
     }
   }
 

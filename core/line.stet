@@ -2,7 +2,7 @@
 
 import ./formula { Formula }
 import ./fraction { Fraction }
-import ./rational { Rational, commutes, times_associates, times_distributes, whole }
+import ./rational { Rational, commutes, integer, times_associates, times_distributes }
 
 // The function `slope * x + intercept`.
 pub data Line { slope: Fraction, intercept: Fraction }
@@ -11,7 +11,7 @@ pub spec fn Line.meaning(self, x: Rational) -> Rational {
   @slope.exact().times(x).plus(@intercept.exact())
 }
 
-internal spec fn Line.is_constant(self) -> Bool { @slope.exact() == whole(0) }
+internal spec fn Line.is_constant(self) -> Bool { @slope.exact() == integer(0) }
 
 internal proof fn Line.is_set_by_two_points(self, other: Line, u: Rational, v: Rational) {
   require u != v, @meaning(u) == other.meaning(u), @meaning(v) == other.meaning(v)
@@ -32,7 +32,7 @@ proof fn Line.difference_at(self, other: Line, x: Rational) {
       .minus(other.slope.exact())
       .times(x)
       .plus(@intercept.exact().minus(other.intercept.exact()))
-    == whole(0)
+    == integer(0)
 
   (slope, intercept) = (other.slope.exact(), other.intercept.exact())
   times_distributes(@slope.exact(), slope.negated(), x)

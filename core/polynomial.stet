@@ -2,7 +2,7 @@
 // compiled.
 
 import ./line { Line }
-import ./rational { Rational, commutes, times_associates, times_distributes, whole }
+import ./rational { Rational, commutes, integer, times_associates, times_distributes }
 
 // A polynomial is `scale` times what you get by starting from 1 and applying each term in turn. Its
 // degree is the number of terms, unless the scale is 0.
@@ -17,16 +17,16 @@ internal spec fn Polynomial.meaning(self, x: Rational) -> Rational {
 }
 
 spec fn applied(terms: [Term], x: Rational) -> Rational {
-  last = terms.last() else return whole(1)
+  last = terms.last() else return integer(1)
   last.offset.plus(x.minus(last.root).times(applied(terms[..terms.size - 1], x)))
 }
 
 internal spec fn Polynomial.one() -> Polynomial {
   opaque
 
-  claim every x: Rational { result.meaning(x) == whole(1) }
+  claim every x: Rational { result.meaning(x) == integer(1) }
 
-  Polynomial { scale: whole(1), terms: [] }
+  Polynomial { scale: integer(1), terms: [] }
 }
 
 internal spec fn Polynomial.times(self, factor: Line) -> Polynomial {
@@ -38,7 +38,7 @@ internal spec fn Polynomial.times(self, factor: Line) -> Polynomial {
     if factor.is_constant() {
       times_associates(inner, @scale, factor.intercept.exact())
     } else {
-      root = factor.input_for(whole(0))
+      root = factor.input_for(integer(0))
       rational.line_rises(factor.slope.exact(), factor.intercept.exact(), root, x)
       commutes(inner, x.minus(root))
       rational.products_regroup(inner, @scale, x.minus(root), factor.slope.exact())
@@ -49,7 +49,7 @@ internal spec fn Polynomial.times(self, factor: Line) -> Polynomial {
     return Polynomial { scale: @scale.times(factor.intercept.exact()), terms: @terms }
   }
 
-  term = Term { root: factor.input_for(whole(0)), offset: whole(0) }
+  term = Term { root: factor.input_for(integer(0)), offset: integer(0) }
   Polynomial { scale: @scale.times(factor.slope.exact()), terms: @terms + [term] }
 }
 
@@ -71,7 +71,7 @@ proof fn quotient_divides(terms: [Term], a: Rational, x: Rational) {
 
   (inner, last) = (terms[..terms.size - 1], terms[terms.size - 1])
   if inner.size > 0 { quotient_divides(inner, a, x) }
-  rise = if inner.size > 0 { applied(quotient(inner, a), x) } else { whole(0) }
+  rise = if inner.size > 0 { applied(quotient(inner, a), x) } else { integer(0) }
 
   // With the inner terms divided, what's left is the product rule for the last one.
   prove applied(inner, x) == applied(inner, a).plus(x.minus(a).times(rise))
@@ -102,14 +102,15 @@ internal proof fn Polynomial.is_never_straight(
   high: Rational,
 ) {
   require low.is_below(high)
-  require @terms.size >= if slope != whole(0) { 2 } else if intercept != whole(0) { 1 } else { 0 }
+  require @terms.size
+    >= if slope != integer(0) { 2 } else if intercept != integer(0) { 1 } else { 0 }
   require every x: Rational {
     if low.is_below(x) and x.is_below(high) { @meaning(x) == slope.times(x).plus(intercept) }
   }
 
   decreases @terms.size
-  claim every x: Rational { @meaning(x) == whole(0) }
-  claim @scale == whole(0)
+  claim every x: Rational { @meaning(x) == integer(0) }
+  claim @scale == integer(0)
 
   a = rational.between(low, high)
   prove @meaning(a) == slope.times(a).plus(intercept)
@@ -121,7 +122,7 @@ internal proof fn Polynomial.is_never_straight(
       @has_slope(slope, intercept, a, x)
     }
 
-    lower.is_never_straight(whole(0), slope, low, a)
+    lower.is_never_straight(integer(0), slope, low, a)
   }
 }
 

@@ -36,7 +36,7 @@ pub spec fn ratio(top: Int, bottom: Int) -> Rational {
   Rational { top: if top < 0 { -size } else { size }, bottom: bottom / common }
 }
 
-pub spec fn whole(n: Int) -> Rational {
+pub spec fn integer(n: Int) -> Rational {
   prove gcd(magnitude(n), 1) == gcd(1, 0)
 
   Rational { top: n, bottom: 1 }
@@ -63,7 +63,7 @@ pub spec fn Rational.times(self, other: Rational) -> Rational {
 pub spec fn Rational.over(self, divisor: Rational) -> Rational {
   opaque
 
-  require divisor != whole(0)
+  require divisor != integer(0)
   claim result.times(divisor) == self
 
   proof zero_and_one(divisor)
@@ -96,22 +96,22 @@ pub spec fn Rational.max(self, other: Rational) -> Rational {
 }
 
 pub spec fn sum_of(values: [Rational]) -> Rational {
-  last = values.last() else return whole(0)
+  last = values.last() else return integer(0)
   sum_of(values[..values.size - 1]).plus(last)
 }
 
 pub spec fn product_of(values: [Rational]) -> Rational {
-  last = values.last() else return whole(1)
+  last = values.last() else return integer(1)
   product_of(values[..values.size - 1]).times(last)
 }
 
 // A minimum or a maximum always has an operand, so the 0 in these two is never used.
 pub spec fn least_of(values: [Rational]) -> Rational {
-  last = values.last() else return whole(0)
+  last = values.last() else return integer(0)
   if values.size == 1 { last } else { least_of(values[..values.size - 1]).min(last) }
 }
 
 pub spec fn greatest_of(values: [Rational]) -> Rational {
-  last = values.last() else return whole(0)
+  last = values.last() else return integer(0)
   if values.size == 1 { last } else { greatest_of(values[..values.size - 1]).max(last) }
 }

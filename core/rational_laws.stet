@@ -127,12 +127,12 @@ proof fn sum_of_ratios(a: Int, b: Int, c: Int, d: Int) {
 pub proof fn ratio_of_parts(a: Rational) { claim ratio(a.top, a.bottom) == a }
 
 pub proof fn zero_and_one(a: Rational) {
-  claim (a.top == 0) == (a == whole(0))
-  claim a.plus(whole(0)) == a and whole(0).plus(a) == a
-  claim a.times(whole(1)) == a and whole(1).times(a) == a
-  claim a.times(whole(0)) == whole(0) and whole(0).times(a) == whole(0)
-  claim a.times(whole(-1)) == a.negated()
-  claim a.minus(a) == whole(0)
+  claim (a.top == 0) == (a == integer(0))
+  claim a.plus(integer(0)) == a and integer(0).plus(a) == a
+  claim a.times(integer(1)) == a and integer(1).times(a) == a
+  claim a.times(integer(0)) == integer(0) and integer(0).times(a) == integer(0)
+  claim a.times(integer(-1)) == a.negated()
+  claim a.minus(a) == integer(0)
 
   ratio_of_parts(a)
   ratios_are_equal(0, a.bottom, 0, 1)
@@ -172,9 +172,9 @@ pub proof fn negation_distributes(a: Rational, b: Rational) {
   claim a.negated().plus(b.negated()) == a.plus(b).negated()
   claim a.negated().times(b) == a.times(b).negated()
 
-  times_distributes(a, b, whole(-1))
-  times_associates(a, b, whole(-1))
-  times_associates(a, whole(-1), b)
+  times_distributes(a, b, integer(-1))
+  times_associates(a, b, integer(-1))
+  times_associates(a, integer(-1), b)
   zero_and_one(a)
   zero_and_one(b)
   zero_and_one(a.plus(b))
@@ -197,7 +197,7 @@ pub proof fn products_regroup(a: Rational, b: Rational, c: Rational, d: Rational
 pub proof fn differences_add(a: Rational, b: Rational, c: Rational) {
   claim b.minus(c).plus(a.minus(b)) == a.minus(c)
 
-  sums_regroup(b, c.negated(), a.minus(b), whole(0))
+  sums_regroup(b, c.negated(), a.minus(b), integer(0))
   difference_adds_back(a, b)
 }
 
@@ -208,12 +208,12 @@ pub proof fn line_rises(slope: Rational, intercept: Rational, a: Rational, b: Ra
 
   difference_adds_back(b, a)
   times_distributes(a, b.minus(a), slope)
-  sums_regroup(a.times(slope), b.minus(a).times(slope), intercept, whole(0))
+  sums_regroup(a.times(slope), b.minus(a).times(slope), intercept, integer(0))
 }
 
 // Different slopes from one start give different values.
 pub proof fn cancels(start: Rational, distance: Rational, a: Rational, b: Rational) {
-  require distance != whole(0), start.plus(distance.times(a)) == start.plus(distance.times(b))
+  require distance != integer(0), start.plus(distance.times(a)) == start.plus(distance.times(b))
   claim a == b
 
   line_rises(distance, start, a, b)
@@ -226,9 +226,9 @@ pub proof fn cancels(start: Rational, distance: Rational, a: Rational, b: Ration
 // A line that's zero at two inputs is zero everywhere.
 pub proof fn one_root(slope: Rational, intercept: Rational, u: Rational, v: Rational) {
   require u != v,
-    slope.times(u).plus(intercept) == whole(0),
-    slope.times(v).plus(intercept) == whole(0)
-  claim slope == whole(0) and intercept == whole(0)
+    slope.times(u).plus(intercept) == integer(0),
+    slope.times(v).plus(intercept) == integer(0)
+  claim slope == integer(0) and intercept == integer(0)
 
   sign_of_difference(slope.times(u), intercept.negated())
   sign_of_line(slope, intercept, u, v)
@@ -241,7 +241,7 @@ pub proof fn sign_of_line(slope: Rational, intercept: Rational, root: Rational, 
   claim slope.times(x).plus(intercept).sign() == x.order(root) * slope.sign()
 
   times_distributes(x, root.negated(), slope)
-  times_associates(whole(-1), root, slope)
+  times_associates(integer(-1), root, slope)
   zero_and_one(root)
   zero_and_one(root.times(slope))
   sign_of_product(x.minus(root), slope)
@@ -263,15 +263,15 @@ pub proof fn order_is_transitive(a: Rational, b: Rational, c: Rational) {
 
 pub proof fn adding_zero(a: Rational, b: Rational) {
   about a.plus(b)
-  claim if a == whole(0) { a.plus(b) == b }
-  claim if b == whole(0) { a.plus(b) == a }
+  claim if a == integer(0) { a.plus(b) == b }
+  claim if b == integer(0) { a.plus(b) == a }
 }
 
 pub proof fn multiplying_by_zero_or_one(a: Rational, b: Rational) {
   about a.times(b)
-  claim if a == whole(0) or b == whole(0) { a.times(b) == whole(0) }
-  claim if a == whole(1) { a.times(b) == b }
-  claim if b == whole(1) { a.times(b) == a }
+  claim if a == integer(0) or b == integer(0) { a.times(b) == integer(0) }
+  claim if a == integer(1) { a.times(b) == b }
+  claim if b == integer(1) { a.times(b) == a }
 
   zero_and_one(a)
   zero_and_one(b)
@@ -283,7 +283,7 @@ pub spec fn above(a: Rational) -> Rational {
 
   claim a.is_below(result)
 
-  whole(magnitude(a.top) + 1)
+  integer(magnitude(a.top) + 1)
 }
 
 pub spec fn below(a: Rational) -> Rational {
@@ -291,7 +291,7 @@ pub spec fn below(a: Rational) -> Rational {
 
   claim result.is_below(a)
 
-  whole(-magnitude(a.top) - 1)
+  integer(-magnitude(a.top) - 1)
 }
 
 pub spec fn between(a: Rational, b: Rational) -> Rational {

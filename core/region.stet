@@ -7,16 +7,16 @@ import ./formula { Comparison }
 import ./fraction { Fraction }
 import ./interval { Interval, are_separate, covering }
 import ./line { Line }
-import ./rational { Rational, whole }
+import ./rational { Rational, integer }
 import ./tables { Breakpoint, Piece, Table, pieces_at, value_of }
 
 internal type Region { indicator: Table }
   claim @indicator.is_stepped()
   claim every x: Rational {
-    @indicator.meaning(x) == whole(0) or @indicator.meaning(x) == whole(1)
+    @indicator.meaning(x) == integer(0) or @indicator.meaning(x) == integer(1)
   }
 
-internal spec fn Region.has(self, x: Rational) -> Bool { @indicator.meaning(x) == whole(1) }
+internal spec fn Region.has(self, x: Rational) -> Bool { @indicator.meaning(x) == integer(1) }
 
 internal fn Region.holds(self, x: Fraction) -> Bool {
   claim result == @has(x.exact())
@@ -26,7 +26,7 @@ internal fn Region.holds(self, x: Fraction) -> Bool {
 
 // What the indicator should be where the function has this value.
 spec fn indication(comparison: Comparison, value: Rational) -> Rational {
-  if comparison.accepts(value.sign()) { whole(1) } else { whole(0) }
+  if comparison.accepts(value.sign()) { integer(1) } else { integer(0) }
 }
 
 internal fn Region.everywhere() -> Region {
@@ -125,7 +125,7 @@ fn sign_at_end(of: Line) -> Int {
 }
 
 fn indicate(comparison: Comparison, sign: Int) -> Fraction {
-  claim result.exact() == if comparison.accepts(sign) { whole(1) } else { whole(0) }
+  claim result.exact() == if comparison.accepts(sign) { integer(1) } else { integer(0) }
 
   Fraction(if comparison.accepts(sign) { 1 } else { 0 })
 }
@@ -133,7 +133,7 @@ fn indicate(comparison: Comparison, sign: Int) -> Fraction {
 internal fn Region.complement(self) -> Region {
   claim every x: Rational { result.has(x) == not @has(x) }
 
-  proof rational.zero_and_one(whole(1))
+  proof rational.zero_and_one(integer(1))
   Region { indicator: Table.constant(Fraction(1)).add(@indicator.neg()) }
 }
 
@@ -169,7 +169,7 @@ internal fn Region.union(regions: [Region]) -> Region {
 internal fn Region.restrict(self, function: Table) -> Table {
   claim if function.is_stepped() { result.is_stepped() }
   claim every x: Rational {
-    result.meaning(x) == if @has(x) { function.meaning(x) } else { whole(0) }
+    result.meaning(x) == if @has(x) { function.meaning(x) } else { integer(0) }
   }
 
   function.mul(@indicator) catch _ { panic("an indicator doesn't slope") }
@@ -193,7 +193,7 @@ internal fn Region.intervals(self) -> List<Interval> {
     invariant are_separate(intervals)
     invariant every each in intervals {
       every later in at..pieces.size {
-        pieces[later].line.intercept.exact() == whole(0)
+        pieces[later].line.intercept.exact() == integer(0)
           or each.stops_short_of(pieces[later].interval)
       }
     }
@@ -211,7 +211,7 @@ internal fn Region.intervals(self) -> List<Interval> {
     }
 
     prove every later in at + 1..pieces.size {
-      if is_inside and pieces[later].line.intercept.exact() != whole(0) {
+      if is_inside and pieces[later].line.intercept.exact() != integer(0) {
         piece.interval.stops_short_of(pieces[later].interval)
       }
     } by {
@@ -232,7 +232,7 @@ proof fn Region.parts_are_apart(self, piece: Piece, next: Piece, later: Piece) {
       and each.interval.is_inhabited()
   }
 
-  require piece.line.intercept.exact() != whole(0), later.line.intercept.exact() != whole(0)
+  require piece.line.intercept.exact() != integer(0), later.line.intercept.exact() != integer(0)
   require not @indicator.is_straight_across(piece.interval, next.interval)
   require piece.interval.precedes(next.interval),
     next == later or next.interval.precedes(later.interval)

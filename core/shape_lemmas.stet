@@ -271,10 +271,10 @@ proof fn Table.keeps_everywhere(self, trend: Trend, stretches: [Interval]) {
   claim stretches.has(all) == @keeps_on(trend, all)
 
   if @keeps_on(trend, all) {
-    prove @keeps_between(trend, whole(0), rational.above(whole(0)))
-    if stretches.first_where(stretch => stretch.covers(whole(0))) is some(stretch) {
-      from = rational.below(whole(0).min(stretch.low.place() else whole(0)))
-      to = rational.above(whole(0).max(stretch.high.place() else whole(0)))
+    prove @keeps_between(trend, integer(0), rational.above(integer(0)))
+    if stretches.first_where(stretch => stretch.covers(integer(0))) is some(stretch) {
+      from = rational.below(integer(0).min(stretch.low.place() else integer(0)))
+      to = rational.above(integer(0).max(stretch.high.place() else integer(0)))
       prove @keeps_between(trend, from, to)
       prove stretch == all
     }

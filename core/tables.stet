@@ -21,7 +21,7 @@ import ./fraction { Fraction }
 import ./interval { Bound, Interval, are_disjoint, are_separate, covering }
 import ./joins { join }
 import ./line { Line }
-import ./rational { Rational, whole }
+import ./rational { Rational, integer }
 import ./region { Region }
 
 // An input where the function leaves its line. It has `value` exactly there, and follows `after`

@@ -6,7 +6,7 @@ pub proof fn Table.is_unique(self, other: Table) {
   require every x: Rational { @meaning(x) == other.meaning(x) }
   claim self == other
 
-  highest = highest_of(@breakpoints, highest_of(other.breakpoints, whole(0)))
+  highest = highest_of(@breakpoints, highest_of(other.breakpoints, integer(0)))
   ceiling = rational.above(highest)
   same_below(@first, @breakpoints, other.first, other.breakpoints, ceiling)
 }
