@@ -1,35 +1,6 @@
-// Lemmas about what a table does on each side of an input.
+// Lemmas about a table's limits on each side of an input, and about its trends.
 
 part of tables
-
-// The inputs that are between this many breakpoints and the rest.
-spec fn Table.gap(self, passed: Int) -> Interval {
-  Interval {
-    low: if @breakpoints.get(passed - 1) is some(point) { :open(point.x) } else { :unbounded },
-    high: if @breakpoints.get(passed) is some(point) { :open(point.x) } else { :unbounded },
-  }
-}
-
-spec fn Table.gap_line(self, passed: Int) -> Line {
-  if @breakpoints.get(passed - 1) is some(point) { point.after } else { @first }
-}
-
-proof fn Table.follows_gap(self, passed: Int) {
-  require 0 <= passed <= @breakpoints.size
-  claim @gap(passed).is_stretch() and @follows(@gap_line(passed), @gap(passed))
-
-  @follows_line(passed, @gap(passed).low)
-}
-
-// How many of the points are below x.
-spec fn count_below(points: [Breakpoint], x: Rational) -> Int {
-  claim 0 <= result <= points.size
-  claim result == 0 or points[result - 1].x.exact().is_below(x)
-  claim result == points.size or not points[result].x.exact().is_below(x)
-
-  last = points.last() else return 0
-  if last.x.exact().is_below(x) { points.size } else { count_below(points[..points.size - 1], x) }
-}
 
 // The function nears a gap's line at each input that the gap holds or ends at.
 proof fn Table.nears_gap_line(self, passed: Int, x: Rational, side: Int) {
@@ -279,31 +250,4 @@ proof fn Table.keeps_everywhere(self, trend: Trend, stretches: [Interval]) {
       prove stretch == all
     }
   }
-}
-
-// The gap that holds the inputs just above x.
-spec fn Table.gap_above(self, x: Rational) -> Int {
-  passed = count_below(@breakpoints, x)
-  if @is_before(passed, x) { passed } else { passed + 1 }
-}
-
-// The line that the function follows just above x.
-internal spec fn Table.line_above(self, x: Rational) -> Line {
-  opaque
-  @gap_line(@gap_above(x))
-}
-
-// An input between x and `ceiling`, up to which the function keeps to that line.
-internal spec fn Table.end_above(self, x: Rational, ceiling: Rational) -> Rational {
-  opaque
-
-  require x.is_below(ceiling)
-  claim x.is_below(result) and result.is_below(ceiling)
-  claim every y: Rational {
-    if x.is_below(y) and y.is_below(result) { @meaning(y) == @line_above(x).meaning(y) }
-  }
-
-  proof @follows_gap(@gap_above(x))
-
-  rational.between(x, ceiling.min(@gap(@gap_above(x)).high.place() else ceiling))
 }

@@ -3,14 +3,15 @@
 part cliffs
 part extreme_lemmas
 part extremes
+part gaps
 part levelling
 part levelling_lemmas
+part piece_lemmas
 part pieces
 part ranges
 part shape
 part shape_lemmas
 part solve
-part table_lemmas
 part uniqueness
 part write_back
 

@@ -1,46 +1,6 @@
-// Lemmas about finding a table's value among its breakpoints.
+// Lemmas about where a piece starts, and why no two neighbors could be joined.
 
 part of tables
-
-// Breakpoints above an input don't affect its value.
-proof fn later_points_are_ignored(first: Line, points: [Breakpoint], count: Int, x: Rational) {
-  require 0 <= count <= points.size
-  require every at in count..points.size { x.is_below(points[at].x.exact()) }
-  claim value_of(first, points, x) == value_of(first, points[..count], x)
-
-  if count < points.size {
-    later_points_are_ignored(first, points[..points.size - 1], count, x)
-  }
-}
-
-// Exactly this many of the breakpoints are below x.
-spec fn Table.has_passed(self, count: Int, x: Rational) -> Bool {
-  0 <= count <= @breakpoints.size
-    and (count == 0 or @breakpoints[count - 1].x.exact().is_below(x))
-    and (count == @breakpoints.size or not @breakpoints[count].x.exact().is_below(x))
-}
-
-// x is below the breakpoint with this index, or there's no such breakpoint.
-spec fn Table.is_before(self, index: Int, x: Rational) -> Bool {
-  if @breakpoints.get(index) is some(point) { x.is_below(point.x.exact()) } else { true }
-}
-
-// The value at x comes from the next breakpoint if it's there, or else from the line before that.
-proof fn Table.look_up(self, passed: Int, x: Rational) {
-  require @has_passed(passed, x)
-  claim @meaning(x)
-    == if passed < @breakpoints.size and @breakpoints[passed].x.exact() == x {
-      @breakpoints[passed].value.exact()
-    } else {
-      last_line(@first, @breakpoints[..passed]).meaning(x)
-    }
-
-  if passed < @breakpoints.size and @breakpoints[passed].x.exact() == x {
-    later_points_are_ignored(@first, @breakpoints, passed + 1, x)
-  } else {
-    later_points_are_ignored(@first, @breakpoints, passed, x)
-  }
-}
 
 // `low` is a right start for the piece that follows this many breakpoints.
 spec fn Table.starts_piece(self, passed: Int, low: Bound) -> Bool {
@@ -94,15 +54,5 @@ proof fn Table.cannot_join(self, a: Piece, b: Piece) {
   } by {
     if a.interval.is_stretch() { @follows_one_line(a.interval, a.line, both) }
     if b.interval.is_stretch() { @follows_one_line(b.interval, b.line, both) }
-  }
-}
-
-// The inputs just above an open bound are between this many breakpoints and the rest.
-spec fn Table.has_in_gap(self, passed: Int, low: Bound) -> Bool {
-  0 <= passed <= @breakpoints.size and match low {
-    :unbounded => passed == 0
-    :open(x) => @is_before(passed, x.exact())
-      and (passed == 0 or not x.exact().is_below(@breakpoints[passed - 1].x.exact()))
-    :closed(_) => false
   }
 }
