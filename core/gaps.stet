@@ -11,8 +11,11 @@ spec fn Table.gap(self, passed: Int) -> Interval {
   }
 }
 
+// The line that the function follows in that gap.
 spec fn Table.gap_line(self, passed: Int) -> Line {
-  if @breakpoints.get(passed - 1) is some(point) { point.after } else { @first }
+  require 0 <= passed <= @breakpoints.size
+
+  last_line(@first, @breakpoints[..passed])
 }
 
 // Exactly this many of the breakpoints are below x.
@@ -58,14 +61,14 @@ proof fn later_points_are_ignored(first: Line, points: [Breakpoint], count: Int,
   }
 }
 
-// The value at x comes from the next breakpoint if it's there, or else from the line before that.
+// The value at x comes from the next breakpoint if it's there, or else from its gap's line.
 proof fn Table.look_up(self, passed: Int, x: Rational) {
   require @has_passed(passed, x)
   claim @meaning(x)
     == if passed < @breakpoints.size and @breakpoints[passed].x.exact() == x {
       @breakpoints[passed].value.exact()
     } else {
-      last_line(@first, @breakpoints[..passed]).meaning(x)
+      @gap_line(passed).meaning(x)
     }
 
   if passed < @breakpoints.size and @breakpoints[passed].x.exact() == x {
@@ -79,7 +82,11 @@ proof fn Table.follows_gap(self, passed: Int) {
   require 0 <= passed <= @breakpoints.size
   claim @gap(passed).is_stretch() and @follows(@gap_line(passed), @gap(passed))
 
-  @follows_line(passed, @gap(passed).low)
+  prove every x: Rational {
+    if @gap(passed).covers(x) { @meaning(x) == @gap_line(passed).meaning(x) }
+  } by {
+    @look_up(passed, x)
+  }
 }
 
 // The gap that holds the inputs just above x.

@@ -2,23 +2,12 @@
 
 part of tables
 
-// `low` is a right start for the piece that follows this many breakpoints.
+// A piece starts where its gap does, and may take in the breakpoint there if that's on its line.
 spec fn Table.starts_piece(self, passed: Int, low: Bound) -> Bool {
-  point = @breakpoints.get(passed - 1) else return low is :unbounded
-  low == :open(point.x)
-    or (low == :closed(point.x) and point.after.meaning(point.x.exact()) == point.value.exact())
-}
+  require 0 <= passed <= @breakpoints.size
 
-// From such a start up to the next breakpoint, the function follows one line.
-proof fn Table.follows_line(self, passed: Int, low: Bound) {
-  require 0 <= passed <= @breakpoints.size, @starts_piece(passed, low)
-  claim every x: Rational {
-    if low.allows_above(x) and @is_before(passed, x) {
-      @meaning(x) == last_line(@first, @breakpoints[..passed]).meaning(x)
-    }
-  } by {
-    later_points_are_ignored(@first, @breakpoints, passed, x)
-  }
+  :closed(x) = low else return low == @gap(passed).low
+  @gap(passed).low == :open(x) and @meaning(x.exact()) == @gap_line(passed).meaning(x.exact())
 }
 
 // The line can't stand in for the piece's own.

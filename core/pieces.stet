@@ -63,13 +63,13 @@ pub fn Table.pieces(self) -> List<Piece> {
     invariant are_left_to_right(pieces) and are_distinct(pieces)
     invariant @starts_piece(at, low)
     invariant every each in pieces { each.interval.precedes(Interval { low, high: :unbounded }) }
-    invariant if pieces.last() is some(last) { last.is_off(last_line(@first, @breakpoints[..at])) }
+    invariant if pieces.last() is some(last) { last.is_off(@gap_line(at)) }
     invariant if @is_stepped() {
       every each in pieces { each.line.is_constant() }
     }
 
     proof {
-      @follows_line(at, low)
+      @follows_gap(at)
       @look_up(at, point.x.exact())
     }
 
@@ -85,7 +85,7 @@ pub fn Table.pieces(self) -> List<Piece> {
     low = Bound.at(point.x, goes_right)
   }
 
-  proof @follows_line(@breakpoints.size, low)
+  proof @follows_gap(@breakpoints.size)
   add_piece(edit pieces, Interval { low, high: :unbounded }, @line_after(@breakpoints.size))
   prove every at in 1..pieces.size {
     not @is_straight_across(pieces[at - 1].interval, pieces[at].interval)

@@ -59,6 +59,7 @@ internal spec fn Table.is_stepped(self) -> Bool {
   @first.is_constant() and every point in @breakpoints { point.after.is_constant() }
 }
 
+// The line after all of the points. Once they're in a table, proofs use `gap_line`.
 spec fn last_line(first: Line, points: [Breakpoint]) -> Line {
   if points.last() is some(last) { last.after } else { first }
 }
@@ -116,7 +117,7 @@ fn Table.passed_by(self, x: Fraction) -> Size {
 
 // The line that the function follows once this many breakpoints are behind it.
 internal fn Table.line_after(self, passed: Size) -> read Line {
-  claim result == last_line(@first, @breakpoints[..passed])
+  claim result == @gap_line(passed)
 
   if passed == 0 { @first } else { @breakpoints[passed - 1].after }
 }
@@ -278,10 +279,8 @@ fn combine(left: Table, operation: Operation, right: Table) -> Table fails Curve
       first.meaning(y) == operation.apply(left.meaning(y), right.meaning(y))
     }
   } by {
-    if left.is_before(0, y) and right.is_before(0, y) {
-      left.look_up(0, y)
-      right.look_up(0, y)
-    }
+    left.follows_gap(0)
+    right.follows_gap(0)
   }
 
   var combined = Table.straight(first), i: Size = 0, j: Size = 0
@@ -317,10 +316,8 @@ fn combine(left: Table, operation: Operation, right: Table) -> Table fails Curve
         after.meaning(y) == operation.apply(left.meaning(y), right.meaning(y))
       }
     } by {
-      if x.exact().is_below(y) and left.is_before(i, y) and right.is_before(j, y) {
-        left.look_up(i, y)
-        right.look_up(j, y)
-      }
+      left.follows_gap(i)
+      right.follows_gap(j)
     }
 
     // Without this step, the proof takes several times as long.
