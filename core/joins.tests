@@ -1,8 +1,4 @@
-import ./line { Line }
-
-fn straight(slope: Int, intercept: Int) -> Table {
-  Table.straight(Line { slope: Fraction(slope), intercept: Fraction(intercept) })
-}
+import ./shorthand { straight }
 
 fn corners(function: Table) -> Text {
   function.breakpoints.map(point => "({point.x}, {point.value})").join(" ")

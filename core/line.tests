@@ -1,3 +1,5 @@
+import ./shorthand { line_of }
+
 test "a line is written without a needless 0 or 1" {
   (slope, intercept, text) = each(
     (0, 0, "0"),
@@ -10,5 +12,5 @@ test "a line is written without a needless 0 or 1" {
     (-3, -5, "-3 * x - 5"),
   )
 
-  expect "{Line { slope: Fraction(slope), intercept: Fraction(intercept) }}" == text
+  expect "{line_of(slope, intercept)}" == text
 }

@@ -1,18 +1,12 @@
+import ./shorthand { drawn, line_of, point }
+
 type Small = Int where -3 <= it <= 3
 
 data Sketch { first: (Small, Small), points: List<(Small, Small, (Small, Small))> }
 
-fn line_of(numbers: (Small, Small)) -> Line {
-  Line { slope: Fraction(numbers.0), intercept: Fraction(numbers.1) }
-}
-
-fn Sketch.drawn(self) -> Table {
-  var built = Table.straight(line_of(@first))
-  for (x, value, after) in @points {
-    built.set_from(Breakpoint { x: Fraction(x), value: Fraction(value), after: line_of(after) })
-  }
-
-  built
+fn Sketch.to_table(self) -> Table {
+  points = @points.map(((x, value, after)) => point(x, value, line_of(after.0, after.1)))
+  drawn(line_of(@first.0, @first.1), points)
 }
 
 // Every breakpoint and root of a sketch is a multiple of a sixth, so this has those and the gaps.
@@ -29,7 +23,7 @@ test "a region has just the inputs that pass its comparison" (
   sketch: Sketch,
   comparison: Comparison,
 ) {
-  function = sketch.drawn()
+  function = sketch.to_table()
   region = Region.of(function, comparison)
   for x in twelfths() {
     expect region.indicates(x) == comparison.accepts(function.value_at(x).sign())
@@ -37,7 +31,7 @@ test "a region has just the inputs that pass its comparison" (
 }
 
 test "regions combine as sets do" (first: Sketch, second: Sketch) {
-  (a, b) = (Region.of(first.drawn(), :less), Region.of(second.drawn(), :at_most))
+  (a, b) = (Region.of(first.to_table(), :less), Region.of(second.to_table(), :at_most))
   only_a = a.intersection(b.complement())
   for x in twelfths() {
     expect only_a.indicates(x) == (a.indicates(x) and not b.indicates(x))

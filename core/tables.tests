@@ -1,26 +1,14 @@
-fn line_of(slope: Int, intercept: Int) -> Line {
-  Line { slope: Fraction(slope), intercept: Fraction(intercept) }
-}
-
-fn point(x: Int, value: Int, after: Line) -> Breakpoint {
-  Breakpoint { x: Fraction(x), value: Fraction(value), after }
-}
-
-fn table_of(first: Line, points: [Breakpoint]) -> Table {
-  var built = Table.straight(first)
-  for each in points { built.set_from(each) }
-  built
-}
+import ./shorthand { drawn, line_of, point }
 
 fn values(function: Table) -> Text {
   [-1, 0, 1, 2, 3].map(x => "{function.value_at(Fraction(x))}").join(" ")
 }
 
 // Is 0 up to 0, and x from there.
-fn ramp() -> Table { table_of(line_of(0, 0), [point(0, 0, line_of(1, 0))]) }
+fn ramp() -> Table { drawn(line_of(0, 0), [point(0, 0, line_of(1, 0))]) }
 
 // Is 1 below 2, 7 exactly there, and 3 above.
-fn step() -> Table { table_of(line_of(0, 1), [point(2, 7, line_of(0, 3))]) }
+fn step() -> Table { drawn(line_of(0, 1), [point(2, 7, line_of(0, 3))]) }
 
 test "a breakpoint has a value of its own" {
   expect values(ramp()) == "0 0 1 2 3"
