@@ -1,6 +1,6 @@
 // The proof that a product of tables is curved wherever multiplying them fails.
 
-part of joins
+part of products
 
 // The product of the factors is on the line, at each input between the two.
 internal spec fn run_along(

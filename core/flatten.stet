@@ -6,8 +6,9 @@ import ./chain { Chain }
 import ./formula { Branch, Condition, Formula }
 import ./fraction { Fraction }
 import ./interval { Interval }
-import ./joins { absolute, join_all, product, values_at }
+import ./joins { absolute, join_all, values_at }
 import ./line { Line }
+import ./products { product }
 import ./rational { Rational, product_of }
 import ./region { Region }
 import ./scope { Scope }

@@ -1,4 +1,4 @@
-// Short ways to write lines and tables in whole numbers.
+// Short ways for a test to build a line or a table, and to show one.
 
 import ./fraction { Fraction }
 import ./line { Line }
@@ -20,3 +20,8 @@ pub fn drawn(first: Line, points: [Breakpoint]) -> Table {
 }
 
 pub fn straight(slope: Int, intercept: Int) -> Table { Table.straight(line_of(slope, intercept)) }
+
+// Each breakpoint's input and value, as in "(1/3, 1) (4, 1)".
+pub fn corners(function: Table) -> Text {
+  function.breakpoints.map(each => "({each.x}, {each.value})").join(" ")
+}
