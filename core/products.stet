@@ -1,4 +1,11 @@
-// The product of any number of tables.
+// The product of any number of tables, which is refused if it's curved where it's used.
+//
+// Two tables can only be multiplied if they never slope together. When two factors do, the product
+// may still be straight wherever it matters, so `product` works in three stages:
+// 1. `condensed` shortens the list. That's only for speed, and never refuses anything.
+// 2. `multiply_all` multiplies what's left, at every input. Nearly all products end here.
+// 3. If that meets a curve, `product_where_needed` tries again, without the inputs where a curve
+//    does no harm. Only this stage refuses a product, and curves.stet proves that it's right to.
 
 part curves
 
@@ -22,7 +29,8 @@ internal fn product(factors: [Table], used: Scope) -> Table fails Curve {
     used.has_all(found.stretch) and curve_together(factors, found.stretch)
   }
 
-  product_in_turn(condensed(factors), used)
+  fewer = condensed(factors)
+  multiply_all(Table.constant(Fraction(1)), fewer) catch _ { product_where_needed(fewer, used) }
 }
 
 // Returns fewer factors with the same product, by multiplying neighbors that don't slope together.
@@ -50,73 +58,8 @@ fn condensed(factors: [Table]) -> List<Table> {
   first + second
 }
 
-proof fn product_splits(values: [Rational], at: Int) {
-  require 0 <= at <= values.size
-  decreases values.size
-  claim product_of(values) == product_of(values[..at]).times(product_of(values[at..]))
-
-  if at < values.size {
-    last = values.size - 1
-    product_splits(values[..last], at)
-    rational.times_associates(product_of(values[..at]), product_of(values[at..last]), values[last])
-  }
-}
-
-// Does the same as `product`, one factor at a time.
-fn product_in_turn(factors: [Table], used: Scope) -> Table fails Curve {
-  claim every x: Rational {
-    if succeeds and used.has(x) { result.meaning(x) == product_of(values_at(factors, x)) }
-  } by {
-    zero_factor(values_at(factors, x))
-  }
-
-  claim if fails Curve(found) {
-    used.has_all(found.stretch) and curve_together(factors, found.stretch)
-  }
-
-  one = Table.constant(Fraction(1))
-  multiply_all(one, factors) catch _ {
-    // Two factors slope together. That's harmless outside `used`, or where a third is zero, so we
-    // try again from a start that's zero in those places.
-    inputs = used.part_of(Region.everywhere())
-    var needed = inputs
-    for at, factor in factors {
-      invariant every x: Rational {
-        if used.has(x) { needed.has(x) or values_at(factors, x).has(integer(0)) }
-      }
-
-      invariant every x: Rational {
-        if needed.has(x) {
-          used.has(x) and every done in factors[..at] { done.meaning(x) != integer(0) }
-        }
-      }
-
-      needed = needed.intersection(Region.of(factor, :not_equal))
-    }
-
-    start = needed.restrict(one)
-    multiply_all(start, factors) catch curve {
-      proof is_curved_where_used(start, factors, curve, inputs)
-      fail trimmed(curve, inputs)
-    }
-  }
-}
-
-// The left line is zero at its root, so a product may not be used there, and still show no break.
-fn trimmed(take curve: Curve, used: Region) -> Curve {
-  proved require curve.is_proper()
-  claim result.stretch.is_stretch()
-  claim every x: Rational {
-    if result.stretch.covers(x) {
-      (old curve).stretch.covers(x) and (used.has(x) or (old curve).left.meaning(x) != integer(0))
-    }
-  }
-
-  root = curve.left.root() else panic("a curve's lines slope")
-  if not curve.stretch.has(root) or used.holds(root) { return curve }
-  Curve { ..curve, stretch: Interval { low: curve.stretch.low, high: :open(root) } }
-}
-
+// Multiplies `start` by each factor in turn, and fails at the first that slopes together with the
+// product so far.
 fn multiply_all(start: Table, factors: [Table]) -> Table fails Curve {
   claim every x: Rational {
     if succeeds {
@@ -147,6 +90,77 @@ fn multiply_all(start: Table, factors: [Table]) -> Table fails Curve {
   }
 
   total
+}
+
+// A curve does no harm outside `used`, or where some factor is zero. So this multiplies from a
+// start that's 0 in those places and 1 elsewhere, and any curve that it then meets is a real one.
+fn product_where_needed(factors: [Table], used: Scope) -> Table fails Curve {
+  claim every x: Rational {
+    if succeeds and used.has(x) { result.meaning(x) == product_of(values_at(factors, x)) }
+  } by {
+    zero_factor(values_at(factors, x))
+  }
+
+  claim if fails Curve(found) {
+    used.has_all(found.stretch) and curve_together(factors, found.stretch)
+  }
+
+  inputs = used.part_of(Region.everywhere())
+  start = without_zeros(inputs, factors).restrict(Table.constant(Fraction(1)))
+  multiply_all(start, factors) catch curve {
+    proof is_curved_where_used(start, factors, curve, inputs)
+    fail trimmed(curve, inputs)
+  }
+}
+
+// The part of the region where no factor is zero.
+fn without_zeros(inputs: Region, factors: [Table]) -> Region {
+  claim every x: Rational {
+    result.has(x) == (inputs.has(x) and not values_at(factors, x).has(integer(0)))
+  }
+
+  var needed = copy inputs
+  for at, factor in factors {
+    invariant every x: Rational {
+      needed.has(x)
+        == (inputs.has(x) and every done in factors[..at] { done.meaning(x) != integer(0) })
+    }
+
+    needed = needed.intersection(Region.of(factor, :not_equal))
+  }
+
+  needed
+}
+
+// Ends the curve's stretch before any input where the product isn't used.
+//
+// Such an input is 0 in the start, and that usually makes a breakpoint, which ends the stretch. But
+// it makes none at the left line's root, where the product so far is 0 anyway. So without this,
+// `if x == 0 then 1 else x * x` would be called curved for any x, though 0 never reaches `x * x`.
+fn trimmed(take curve: Curve, used: Region) -> Curve {
+  proved require curve.is_proper()
+  claim result.stretch.is_stretch()
+  claim every x: Rational {
+    if result.stretch.covers(x) {
+      (old curve).stretch.covers(x) and (used.has(x) or (old curve).left.meaning(x) != integer(0))
+    }
+  }
+
+  root = curve.left.root() else panic("a curve's lines slope")
+  if not curve.stretch.has(root) or used.holds(root) { return curve }
+  Curve { ..curve, stretch: Interval { low: curve.stretch.low, high: :open(root) } }
+}
+
+proof fn product_splits(values: [Rational], at: Int) {
+  require 0 <= at <= values.size
+  decreases values.size
+  claim product_of(values) == product_of(values[..at]).times(product_of(values[at..]))
+
+  if at < values.size {
+    last = values.size - 1
+    product_splits(values[..last], at)
+    rational.times_associates(product_of(values[..at]), product_of(values[at..last]), values[last])
+  }
 }
 
 proof fn zero_factor(values: [Rational]) {
