@@ -1,7 +1,6 @@
 import ./parser { parse }
 import ./samples
-
-fn table_for(text: Str) -> Table { flatten(parse(text)) }
+import /test/helpers { table_for }
 
 fn expect_agreement(whole: Formula, function: Table) {
   for x in samples.probes(function) { expect function.value_at(x) == whole.value_at(x) }

@@ -1,5 +1,5 @@
-import ./parser { parse }
 import ./samples
+import /test/helpers { table_for }
 
 test "a breakpoint goes with the piece that it's on, and with the right one if it's on both" {
   (text, rows) = each(
@@ -9,7 +9,7 @@ test "a breakpoint goes with the piece that it's on, and with the right one if i
     ("if x == 1 then 5 else x", "x < 1: x\nx == 1: 5\nx > 1: x"),
   )
 
-  expect "{flatten(parse(text))}" == rows
+  expect "{table_for(text)}" == rows
 }
 
 test "each input is in exactly one piece, which gives the formula's value" {

@@ -1,7 +1,5 @@
-import ./parser { parse }
 import ./samples
-
-fn table_for(text: Str) -> Table { flatten(parse(text)) }
+import /test/helpers { table_for }
 
 test "a jump has the values below, on and above its input" {
   (text, jumps) = each(

@@ -1,5 +1,5 @@
-import ./parser { parse }
 import ./samples
+import /test/helpers { table_for }
 
 test "solutions are points and stretches" {
   (text, target, solutions) = each(
@@ -15,7 +15,7 @@ test "solutions are points and stretches" {
     ("if x < 2 then x else x + 1", 2, "[]"),
   )
 
-  expect "{flatten(parse(text)).solve(Fraction(target))}" == solutions
+  expect "{table_for(text).solve(Fraction(target))}" == solutions
 }
 
 test "an input is in a solution exactly when the formula gives the target there" {

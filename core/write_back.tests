@@ -1,5 +1,5 @@
-import ./parser { parse }
 import ./samples
+import /test/helpers { table_for }
 
 test "a table is written back in a simple form" {
   (text, simple) = each(
@@ -18,7 +18,7 @@ test "a table is written back in a simple form" {
     ("if x < 5 then abs(x) else 5", "if x < 0 then -x else if x < 5 then x else 5"),
   )
 
-  expect "{flatten(parse(text)).to_formula()}" == simple
+  expect "{table_for(text).to_formula()}" == simple
 }
 
 test "the formula that's written back gives the same table, as a tree and as text" {
@@ -26,6 +26,6 @@ test "the formula that's written back gives the same table, as a tree and as tex
     function = flatten(samples.straight_formula(seed))
     written = function.to_formula()
     expect flatten(written) == function
-    expect flatten(parse("{written}")) == function
+    expect table_for("{written}") == function
   }
 }

@@ -1,11 +1,10 @@
 // Asks each question about a range on 2,000 compounded rates, whose fractions have 4,000 digits.
 
 import piecewise { Fraction, Interval }
+import ./helpers { amounts, compounded, table_for }
 
 fn main() -> u8 {
-  rates = List.filled_by(2000, i => " * (if x < {i} then 1 else 0.99)")
-  function = piecewise.flatten(piecewise.parse("x" + rates.join("")))
-  range = Interval { low: :closed(Fraction(0)), high: :closed(Fraction(100_000_000)) }
+  (function, range) = (table_for(compounded("x", 2000, "0.99")), amounts())
   var peak = Fraction(100)
   for _ in 0..100 { peak = peak.mul(Fraction(99, 100)) }
 

@@ -1,13 +1,14 @@
 // Asks each question of tables with 50,000 cliffs. A quadratic step would take hours.
 
 import piecewise { Cliff, Fraction, Interval, Table }
+import ./helpers { table_for }
 
 const count = 50_000
 
 // It's x, less `drop` for each whole number from 1 to `count` that x has come to.
 fn sawtooth(drop: Str) -> Table {
   drops = List.filled_by(count, i => " - (if x >= {i + 1} then {drop} else 0)")
-  piecewise.flatten(piecewise.parse("x" + drops.join("")))
+  table_for("x" + drops.join(""))
 }
 
 fn from_zero() -> Interval { Interval { low: :closed(Fraction(0)), high: :unbounded } }

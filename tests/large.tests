@@ -2,11 +2,12 @@
 // through.
 
 import piecewise { Fraction }
+import /test/helpers { compounded, table_for }
 
 test "a sum of 3,000 ramps is flattened, solved and written back" {
   set_time_limit(120s)
   ramps = List.filled_by(3000, i => "max(x - {i}, 0)").join(" + ")
-  function = piecewise.flatten(piecewise.parse(ramps))
+  function = table_for(ramps)
   expect function.pieces().size == 3001
   expect "{function.solve(Fraction(3000 * 3001 / 2))}" == "[x == 3000]"
   expect function.to_formula() is :max(lines) and lines.size == 3001
@@ -15,18 +16,18 @@ test "a sum of 3,000 ramps is flattened, solved and written back" {
 test "a chain of 10,000 brackets is written back as it was" {
   set_time_limit(120s)
   brackets = List.filled_by(10_000, i => "if x < {i} then {i + 2} * x else ").join("") + "0"
-  expect "{piecewise.flatten(piecewise.parse(brackets)).to_formula()}" == brackets
+  expect "{table_for(brackets).to_formula()}" == brackets
 }
 
 test "each fold of a zigzag doubles its pieces" {
-  zigzag = piecewise.flatten(piecewise.parse("abs(2 * ".repeat(10) + "x" + " - 1)".repeat(10)))
+  zigzag = table_for("abs(2 * ".repeat(10) + "x" + " - 1)".repeat(10))
   expect zigzag.pieces().size == 1024 and zigzag.falling_stretches().size == 512
 }
 
 test "a chain of 10,000 bands with gaps between them is flattened" {
   set_time_limit(120s)
   bands = List.filled_by(10_000, i => "if x >= {i} and x <= {i}.99 then {i + 2} * x else ")
-  function = piecewise.flatten(piecewise.parse(bands.join("") + "1"))
+  function = table_for(bands.join("") + "1")
   expect function.pieces().size == 20_001
   expect function.value_at(Fraction(9000)) == Fraction(9000 * 9002)
   expect function.value_at(Fraction(9_000_995, 1000)) == Fraction(1)
@@ -35,7 +36,7 @@ test "a chain of 10,000 bands with gaps between them is flattened" {
 test "a chain of 10,000 single inputs is written back as it was" {
   set_time_limit(120s)
   lookup = List.filled_by(10_000, i => "if x == {i} then {i + 2} else ").join("") + "0"
-  expect "{piecewise.flatten(piecewise.parse(lookup)).to_formula()}" == lookup
+  expect "{table_for(lookup).to_formula()}" == lookup
 }
 
 test "a sum with 200 different denominators stays exact" {
@@ -49,8 +50,7 @@ test "a sum with 200 different denominators stays exact" {
 
 test "a product of 600 rates, each starting at its own threshold, is flattened" {
   set_time_limit(60s)
-  rates = List.filled_by(600, i => "(if x < {i} then 1 else 1.004167)").join(" * ")
-  grown = piecewise.parse("x * {rates}")
+  grown = piecewise.parse(compounded("x", 600, "1.004167"))
   function = piecewise.flatten(grown)
   expect function.pieces().size == 601
   for x in [-1, 1, 300, 600] {

@@ -4,7 +4,8 @@
 // some ten seconds of work, and is the same on every machine.
 
 import big { Integer }
-import piecewise { Fraction, Interval, Table }
+import piecewise { Fraction, Interval }
+import /test/helpers { amounts, compounded, table_for }
 
 // Worked out with whole numbers, and not by multiplying fractions.
 fn power(top: Int, bottom: Int, exponent: Size) -> Fraction {
@@ -17,7 +18,7 @@ fn power(top: Int, bottom: Int, exponent: Size) -> Fraction {
 test "x divided or multiplied by 1.01 4,000 times is read in well under a second" {
   (step, slope) = each((" / 1.01", power(100, 101, 4000)), (" * 1.01", power(101, 100, 4000)))
   for _ in 0..30 {
-    function = piecewise.flatten(piecewise.parse("x" + step.repeat(4000)))
+    function = table_for("x" + step.repeat(4000))
     expect function.pieces() is [only]
       and only.line.slope == slope
       and only.line.intercept.is_zero()
@@ -57,18 +58,8 @@ test "a short fraction is added to a long one and taken off it quickly, on eithe
   expect long == start
 }
 
-// `start` times a rate for each whole number below `count` that x has come to.
-fn compounded(start: Str, count: Size, rate: Str) -> Table {
-  rates = List.filled_by(count, i => " * (if x < {i} then 1 else {rate})")
-  piecewise.flatten(piecewise.parse(start + rates.join("")))
-}
-
-fn amounts() -> Interval {
-  Interval { low: :closed(Fraction(0)), high: :closed(Fraction(100_000_000)) }
-}
-
 test "each question about a range is answered on 1,000 compounded rates" {
-  function = compounded("x", 1000, "0.99")
+  function = table_for(compounded("x", 1000, "0.99"))
   expect function.least(amounts()) == :reached(Fraction(0), [Interval.point(Fraction(0))])
   expect function.greatest(amounts()) == :reached(Fraction(100_000_000).mul(power(99, 100, 1000)), [
     Interval.point(Fraction(100_000_000)),
@@ -81,7 +72,7 @@ test "each question about a range is answered on 1,000 compounded rates" {
 
 test "a cliff is measured and levelled on other compounded rates" {
   (start, rate) = each(("(x + 3)", "1.004167"), ("(7 - x / 3)", "96/97"))
-  function = compounded(start, 300, rate)
+  function = table_for(compounded(start, 300, rate))
   (up, down) = (function.levelled_up(amounts()), function.levelled_down(amounts()))
   expect up.setbacks(amounts()).is_empty() and down.overcharges(amounts()).is_empty()
   expect function.setbacks(amounts()).is_empty() == (up == function)

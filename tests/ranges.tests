@@ -1,6 +1,7 @@
 // Questions about a range of inputs, asked as another program would.
 
-import piecewise { EmptyRange, Endless, Fraction, Interval, Table }
+import piecewise { EmptyRange, Endless, Fraction, Interval }
+import /test/helpers { table_for }
 
 const fee = "min(max(0.03 * x, 1), 25) - (if x >= 500 then 2 else 0)"
 
@@ -11,8 +12,6 @@ const freight = "if x < 100 then 5 * x else if x < 500 then 4 * x else 3 * x"
 const two_drops = "x - (if x >= 10 then 5 else 0) - (if x >= 12 then 5 else 0)"
 const spike = "if x == 3 then 7 else x"
 const two_slopes = "if x <= 0 then -x else 10 - x"
-
-fn table_for(text: Str) -> Table { piecewise.flatten(piecewise.parse(text)) }
 
 fn all_inputs() -> Interval { Interval { low: :unbounded, high: :unbounded } }
 
