@@ -2,10 +2,8 @@ import ./model
 import ./samples
 
 test "the cliffs hold the inputs that have a loss or an excess in the model, and give the worst" {
-  (is_jagged, side) = (each(true, false), each(1, -1))
-  for seed in 0..300 {
-    whole = if is_jagged { samples.jagged_formula(seed) } else { samples.straight_formula(seed) }
-    (function, range) = (flatten(whole), samples.range(seed))
+  side = each(1, -1)
+  for (whole, function, range) in samples.with_ranges() {
     cliffs = if side == 1 { function.setbacks(range) } else { function.overcharges(range) }
     intervals = cliffs.map(cliff => cliff.interval)
     probes = samples.probes(function) + intervals.flat_map(each => model.ends(each))

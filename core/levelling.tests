@@ -11,10 +11,8 @@ fn level(function: Table, range: Interval, side: Int) -> Table? {
 }
 
 test "levelling moves each input by the model's loss or excess, unless that's endless" {
-  (is_jagged, side) = (each(true, false), each(1, -1))
-  for seed in 0..300 {
-    whole = if is_jagged { samples.jagged_formula(seed) } else { samples.straight_formula(seed) }
-    (function, range) = (flatten(whole), samples.range(seed))
+  side = each(1, -1)
+  for (whole, function, range) in samples.with_ranges() {
     probes = samples.probes(function)
     levelled = level(function, range, side) else {
       expect probes.any(x => model.distance(whole, function, range, side, x) is none)

@@ -1,6 +1,7 @@
 // Random formulas for tests. They use few numbers, so that thresholds and crossings often coincide.
 
 import random { Rng }
+import ./flatten { flatten }
 import ./formula { Branch, Comparison, Condition, Formula }
 import ./fraction { Fraction }
 import ./interval { Bound, Interval }
@@ -41,6 +42,19 @@ pub fn range(seed: Int) -> Interval {
   (a, b) = (maker.rng.below(15) - 7, maker.rng.below(15) - 7)
   if a == b { return Interval.point(Fraction(a, 2)) }
   Interval { low: maker.bound(Fraction(min(a, b), 2)), high: maker.bound(Fraction(max(a, b), 2)) }
+}
+
+// Formulas to ask about a range, each with its table and the range. A test that calls this runs
+// once for jagged formulas, and once for those of any straight kind.
+pub fn with_ranges() -> List<(Formula, Table, Interval)> {
+  is_jagged = each(true, false)
+  var cases = List<(Formula, Table, Interval)>()
+  for seed in 0..300 {
+    whole = if is_jagged { jagged_formula(seed) } else { straight_formula(seed) }
+    cases.push((whole, flatten(whole), range(seed)))
+  }
+
+  cases
 }
 
 type Maker { rng: Rng, may_curve: Bool }

@@ -1,3 +1,4 @@
+import ./model
 import ./samples
 import /test/helpers { table_for }
 
@@ -25,21 +26,7 @@ test "an input is in a solution exactly when the formula gives the target there"
     probes = samples.probes(function)
     target = whole.value_at(probes[seed % probes.size])
     solutions = function.solve(target)
-    for x in probes {
-      expected = if whole.value_at(x) == target { 1 } else { 0 }
-      expect solutions.count(solution => solution.has(x)) == expected
-    }
-
-    for solution in solutions {
-      if solution.only_input() is some(x) { expect whole.value_at(x) == target }
-    }
-
-    // Two solutions share an end only if it belongs to neither.
-    for at in 1..solutions.size {
-      (high, low) = (solutions[at - 1].high, solutions[at].low)
-      (:open(end) | :closed(end), :open(start) | :closed(start)) =
-        (high, low) else panic("they overlap")
-      expect end.compare(start) < 0 or (high == :open(end) and low == high)
-    }
+    points = solutions.filter_map(solution => solution.only_input())
+    expect model.lists_just(solutions, probes + points, x => whole.value_at(x) == target)
   }
 }
