@@ -172,7 +172,7 @@ fn inside(stretch: Interval) -> Fraction {
 }
 
 fn expect_curve(whole: Formula, curved: Curved) {
-  (x, tiny) = (inside(curved.stretch), Fraction(1, 1_000_000_000_000))
+  (x, tiny) = (inside(curved.stretch), samples.probe_step())
   for input in [x] + samples.grid().filter(each => curved.stretch.has(each)) {
     var node = Node.formula(whole)
     for step in curved.path { node = step_down(node, step, input) }

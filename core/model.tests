@@ -27,7 +27,7 @@ pub fn furthest(whole: Formula, function: Table, range: Interval, side: Int) -> 
   var reached = List<Fraction>(), approached = List<Fraction>()
   for corner in corners(function, range) + [Fraction(0)] {
     if range.has(corner) { reached.push(whole.value_at(corner)) }
-    for step in [Fraction(-1, 1_000_000_000_000_000), Fraction(1, 1_000_000_000_000_000)] {
+    for step in [samples.fine_step().neg(), samples.fine_step()] {
       beside = corner.add(step)
       if not range.has(beside) { continue }
       near = whole.value_at(beside)

@@ -130,13 +130,21 @@ fn Maker.conditions(edit self, depth: Int) -> List<Condition> {
 // Every sixth from -4 to 4, which has each of the numbers above.
 pub fn grid() -> List<Fraction> { List.filled_by(49, i => Fraction(i - 24, 6)) }
 
+// How far a probe is from its breakpoint. The breakpoints, the grid and the ranges' ends all have
+// denominators below 100,000, so any two that differ are more than 100 of these steps apart.
+pub fn probe_step() -> Fraction { Fraction(1, 1_000_000_000_000) }
+
+// The step by which a model finds the line beside an input. That input may be a probe, so this has
+// to be finer, or two steps could reach the probe's breakpoint.
+pub fn fine_step() -> Fraction { probe_step().mul(Fraction(1, 1000)) }
+
 // The grid, two far inputs, and each breakpoint with inputs on both sides of it, in order. Between
 // two breakpoints there are always at least two of them.
 pub fn probes(function: Table) -> List<Fraction> {
-  tiny = Fraction(1, 1_000_000_000_000)
   var inputs = grid() + [Fraction(Int.min_value()), Fraction(Int.max_value())]
   for point in function.breakpoints {
-    inputs.extend([point.x.sub(tiny), point.x, point.x.add(tiny)])
+    expect point.x.denominator.to_int() is some(denominator) and denominator < 100_000
+    inputs.extend([point.x.sub(probe_step()), point.x, point.x.add(probe_step())])
   }
 
   inputs.sort_with((a, b) => a.compare(b) < 0)

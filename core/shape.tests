@@ -59,8 +59,9 @@ test "a jump drops if the value goes down on the way in or on the way out" {
 
 // What the formula nears from one side, worked out from two inputs on that side.
 fn limit(whole: Formula, x: Fraction, side: Int) -> Fraction {
-  near = whole.value_at(x.add(Fraction(side, 1_000_000_000_000_000)))
-  near.add(near).sub(whole.value_at(x.add(Fraction(2 * side, 1_000_000_000_000_000))))
+  step = samples.fine_step().mul(Fraction(side))
+  near = whole.value_at(x.add(step))
+  near.add(near).sub(whole.value_at(x.add(step).add(step)))
 }
 
 test "the jumps are the inputs where the formula leaves its limits" {
@@ -98,7 +99,7 @@ fn runs(whole: Formula, function: Table, order: Int) -> List<List<Fraction>> {
 // Whether the formula moves in this way halfway between two neighboring probes.
 fn moves_between(whole: Formula, x: Fraction, before: Fraction, order: Int) -> Bool {
   middle = x.add(before).mul(Fraction(1, 2))
-  next = middle.add(Fraction(1, 1_000_000_000_000_000))
+  next = middle.add(samples.fine_step())
   whole.value_at(next).compare(whole.value_at(middle)) == order
 }
 
