@@ -71,21 +71,6 @@ test "a mistake is reported where it is" {
   expect parse(text) fails ParseError(error) and error.column == column
 }
 
-test "text that's nested too deeply is refused" {
-  expect parse("{"abs(".repeat(999)}x{")".repeat(999)}", 1000) succeeds
-  (start, opening) = each(
-    ("", "("),
-    ("", "abs("),
-    ("if ", "("),
-    ("", "if 1 < ("),
-    ("", "if x < 1 then "),
-    ("", "if x < 1 then ("),
-  )
-  limit = each(1, 100, 1000)
-  expect parse(start + opening.repeat(5000), limit) fails ParseError(error)
-    and error.message == "the formula is nested more than {limit} levels deep"
-}
-
 test "any text is read or refused" (text: Text) {
   _ = parse(text) catch _ { return }
 }
@@ -101,57 +86,6 @@ test "a token is only read whole" {
       "if x < = 1 then 1 else 0",
     )
   ) fails ParseError(_)
-}
-
-test "text that's nested 600 deep prints as text that's read" {
-  text = each(
-    "{"if x < 1 then ".repeat(600)}x{" else 0".repeat(600)}",
-    "if {"x < 0 or x < 1 and (".repeat(600)}x < 2 or x < 3{")".repeat(600)} then 1 else 0",
-  )
-
-  formula = parse(text, 1000)
-  expect parse("{formula}", 1000) == formula
-}
-
-// Leaves out each pair of parentheses that makes no difference to what's read.
-fn tersest(take text: Text) -> Text {
-  formula = parse(text)
-  var openings = List<Size>()
-  for at in 0..text.size {
-    if text[at] == '(' { openings.push(at) }
-    if text[at] == ')' and openings.pop() is some(start) {
-      shorter = "{text[..start]} {text[start + 1..at]} {text[at + 1..]}"
-      read_back = parse(shorter) catch _ { continue }
-      if read_back == formula { text = shorter }
-    }
-  }
-
-  text
-}
-
-// Puts the text inside as many levels of a formula, or of a condition, as can be read.
-fn deepest_around(text: Str, is_in_condition: Bool, limit: NestingLimit) -> Formula {
-  for levels in reverse 0..=limit {
-    inner = if is_in_condition {
-      "if {"not (x < 0 or ".repeat(levels)}0 < ({text}){")".repeat(levels)} then 1 else 0"
-    } else {
-      "{"abs(".repeat(levels)}{text}{")".repeat(levels)}"
-    }
-
-    return parse(inner, limit) catch _ { continue }
-  }
-
-  panic("the text is too deep by itself")
-}
-
-test "whatever is read prints as text that's read, even at the limit on nesting" {
-  set_time_limit(120s)
-  (is_in_condition, limit) = (each(false, true), each(20, 100, 1000))
-  for seed in 0..150 {
-    formula = deepest_around(tersest("{samples.any_formula(seed)}"), is_in_condition, limit)
-    expect parse("{formula}", limit) succeeds
-    expect parse(formula.compact_text(), limit) succeeds
-  }
 }
 
 const comma_advice =

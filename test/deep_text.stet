@@ -2,15 +2,12 @@
 // this as JavaScript and as Wasm too.
 
 import piecewise { ParseError }
-
-fn nest(opening: Str, inner: Str, closing: Str, levels: Size) -> Text {
-  opening.repeat(levels) + inner + closing.repeat(levels)
-}
+import ./helpers { nest, too_deep }
 
 // The table, or where the text is refused as too deep. Text that's read has to read back too.
 fn outcome(text: Str) -> Text {
   formula = piecewise.parse(text) catch ParseError(error) {
-    is_too_deep = error.message == "the formula is nested more than 100 levels deep"
+    is_too_deep = error.message == too_deep(100)
     return if is_too_deep { "too deep at {error.line}:{error.column}" } else { "{error}" }
   }
 

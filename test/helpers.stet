@@ -14,3 +14,10 @@ pub fn compounded(start: Str, count: Size, rate: Str) -> Text {
 pub fn amounts() -> Interval {
   Interval { low: :closed(Fraction(0)), high: :closed(Fraction(100_000_000)) }
 }
+
+pub fn nest(opening: Str, inner: Str, closing: Str, levels: Size) -> Text {
+  opening.repeat(levels) + inner + closing.repeat(levels)
+}
+
+// What `parse` says of text that's nested beyond the limit.
+pub fn too_deep(limit: Int) -> Text { "the formula is nested more than {limit} levels deep" }
