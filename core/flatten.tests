@@ -1,4 +1,3 @@
-import ./parser { parse }
 import ./samples
 import /test/helpers { table_for }
 
@@ -197,18 +196,4 @@ test "a formula is either flattened exactly, or has a curve that's used where it
   }
 
   expect 100 < refusals < 1000
-}
-
-test "the deepest text that's read can be flattened and printed" {
-  (opening, closing) = each(
-    ("abs(", ")"),
-    ("1 + 2 * -(", ")"),
-    ("if not 1 < (", ") then 2 else 0"),
-    ("if x < 9 then 1 - 2 * -min(", ") else 0"),
-    ("if x < 0 or x < 5 and not (x < 0 or x < 5 and not 1 - 2 * -min(x, ", ") < 1) then 1 else 2"),
-  )
-
-  whole = parse("{opening.repeat(1000)}x{closing.repeat(1000)}", 1000)
-  expect flatten(whole).value_at(Fraction(3)) == whole.value_at(Fraction(3))
-  expect "{whole}".size > 999
 }

@@ -1,10 +1,13 @@
-// Reads deep text by the default limit, on the stack that a real program has. other_builds.sh runs
-// this as JavaScript and as Wasm too.
+// Text within the limit on nesting fits the stack that a real program has, and no text overflows
+// it. The default limit is tried in every build. other_builds.sh runs this as JavaScript and as
+// Wasm too, and passes the greatest limit that's safe there.
 
-import piecewise { ParseError }
+import piecewise { Fraction, NestingLimit, ParseError }
 import ./helpers { nest, too_deep }
 
-// The table, or where the text is refused as too deep. Text that's read has to read back too.
+const native_limit = 1000
+
+// The table, or where the default limit refuses the text. Text that's read has to read back too.
 fn outcome(text: Str) -> Text {
   formula = piecewise.parse(text) catch ParseError(error) {
     is_too_deep = error.message == too_deep(100)
@@ -38,9 +41,9 @@ fn check(text: Str, expected: Str) {
 // The deepest tree that text can make. Between one level and the next it has every operator that
 // needs no parentheses, and it reaches the limit in both formulas and conditions. Each of its
 // chains has these other branches.
-fn tallest(inner: Str, before: Str, after: Str) -> Text {
+fn tallest(inner: Str, before: Str, after: Str, limit: NestingLimit = 100) -> Text {
   opening = "{before}if x < 0 or x < 5 and not (x < 0 or x < 5 and not 1 - 2 * -min(x, "
-  nest(opening, inner, ") < 1) then 1 else {after}2", 100)
+  nest(opening, inner, ") < 1) then 1 else {after}2", limit)
 }
 
 fn check_tallest(before: Str, after: Str) {
@@ -66,13 +69,7 @@ const fragments: List<Text> = [
   "if x < 1 then 1 else ",
 ]
 
-fn main() {
-  // A chain is one level however long it is, so its length mustn't take stack.
-  many_branches = "if x == 9 then 2 else ".repeat(255)
-  check_tallest(many_branches, "")
-  check_tallest("", many_branches)
-  check_tallest("", "")
-
+fn check_repeated_fragments() {
   for start in ["", "if "] {
     for first in fragments {
       for second in fragments {
@@ -82,9 +79,10 @@ fn main() {
       }
     }
   }
+}
 
+fn check_default_limit() {
   check(parentheses(5000), "too deep at 1:102")
-  check(parentheses(999), "too deep at 1:102")
   check(parentheses(101), "too deep at 1:102")
   check(parentheses(100), "any x: x")
   check(condition(101), "too deep at 1:105")
@@ -93,4 +91,38 @@ fn main() {
   check(branches(101), "x < 1: x\nx >= 1: 2")
   check(comparisons(300), "too deep at 1:4240")
   check(comparisons(100), "x <= 0: 1\nx > 0: 2")
+
+  // A chain is one level however long it is, so its length mustn't take stack.
+  many_branches = "if x == 9 then 2 else ".repeat(255)
+  check_tallest(many_branches, "")
+  check_tallest("", many_branches)
+  check_tallest("", "")
+}
+
+// Text at a limit that the caller chose is read, flattened and printed.
+fn handles_text_at(limit: NestingLimit) -> Bool {
+  texts = [
+    nest("abs(", "x", ")", limit),
+    nest("1 + 2 * -(", "x", ")", limit),
+    nest("if not 1 < (", "x", ") then 2 else 0", limit),
+    nest("if x < 9 then 1 - 2 * -min(", "x", ") else 0", limit),
+    tallest("x", "", "", limit),
+  ]
+
+  texts.all(text => {
+    (whole, x) = (piecewise.parse(text, limit), Fraction(3))
+    piecewise.flatten(whole).value_at(x) == whole.value_at(x) and "{whole}".size >= limit
+  })
+}
+
+fn main() -> u8 {
+  limit: NestingLimit = if Env.args() is [given] {
+    given.to_int() else return 2
+  } else {
+    native_limit
+  }
+
+  check_default_limit()
+  check_repeated_fragments()
+  if handles_text_at(limit) { 0 } else { 1 }
 }
