@@ -5,7 +5,7 @@
 status=0
 for build in "--js" "--wasm" "--js --release" "--wasm --release"; do
   stet run test/deep_text.stet $build -- 100 || { echo "deep text failed with $build"; status=1; }
-  stet run test/deep.stet $build -- 500 || { echo "deep trees failed with $build"; status=1; }
+  stet run test/deep_trees.stet $build -- 500 || { echo "deep trees failed with $build"; status=1; }
 done
 
 exit $status

@@ -1,12 +1,15 @@
-// Flattens trees as deep as README.md allows, on the stack that a real program has. other_builds.sh
-// runs this as JavaScript and as Wasm too, and passes the depth that's promised there.
+// A tree as deep as README.md allows fits the stack that a real program has. other_builds.sh runs
+// this as JavaScript and as Wasm too, and passes the depth that's promised there.
 
 import piecewise { Branch, Condition, Formula, Fraction }
+import ./helpers { nest }
 
 const native_depth = 10_000
 
-// Each level is a chain, which counts once more for each time that its length doubles.
-fn is_flattened(depth: Size, doublings: Size) -> Bool {
+// Each level is a chain. README.md counts one more level for each time that a chain's length
+// doubles, so that's what is tried here. The count is cautious, since a chain's length takes no
+// stack.
+fn flattens_chains(depth: Size, doublings: Size) -> Bool {
   one = Formula.number(Fraction(1))
   others = List.filled(2.pow(doublings) - 1, Branch { condition: :all_of([]), value: :x })
   var in_values = Formula.x, in_conditions = Formula.x
@@ -86,10 +89,17 @@ fn is_refused_at_the_bottom(depth: Size, curved: Formula) -> Bool {
   false
 }
 
+fn prints_compactly(depth: Size) -> Bool {
+  tower(depth, :min, :x).compact_text() == nest("min(1,", "x", ")", depth)
+    and "({tower(depth, :left, :x).compact_text()})"
+      == nest("(if ", "x", "<1 then x else 0)", depth)
+}
+
 fn main() -> u8 {
   depth: Size = if Env.args() is [given] { given.to_int() else return 2 } else { native_depth }
   holds = flattens_a_sum(depth)
-    and [0, 1, 3, 6].all(doublings => is_flattened(depth, doublings))
+    and prints_compactly(depth)
+    and [0, 1, 3, 6].all(doublings => flattens_chains(depth, doublings))
     and Place.all.all(place => handles_a_tower(depth, place))
 
   if holds { 0 } else { 1 }
