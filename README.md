@@ -1,11 +1,24 @@
 # piecewise
 
-Flattens a formula in one variable, made of minimums, maximums, absolute values, conditions, sums
-and multiples, into an exact table of straight pieces. The table shows where the formula jumps,
-stays flat or falls, finds the inputs that give a value, and can be written back as a simple
-formula. It also shows how far a cliff reaches, and can level it.
+Fee schedules and control curves get written as caps inside thresholds inside other caps, until
+nobody knows their shape. This Stet package flattens such a formula, in one variable, into an exact
+table of straight pieces. The table shows where the formula jumps, stays flat or falls, and which
+inputs give a value. You can write it back as a simple formula, see how far a cliff reaches, and
+level the cliff.
 
-Add it to a project with `stet add DIR you/piecewise`, where DIR is this folder.
+The table is proved to agree with the formula at every input. Reading and printing text are only
+tested. [What's proved](#whats-proved) and [What's only tested](#whats-only-tested) say more.
+
+## A first table
+In an empty folder, create a program and add the package. Replace `../piecewise` with the path to
+the folder that holds this page.
+
+```sh
+stet new . tool empty
+stet add ../piecewise you/piecewise
+```
+
+Put this in src/main.stet. It's a fee of 3%, with a floor, a cap and a discount from 500 up.
 
 ```stet
 import you/piecewise { Fraction }
@@ -19,6 +32,8 @@ fn main() {
 }
 ```
 
+Then `stet run` prints the fee's four pieces, its one jump, and the two amounts whose fee is 14.
+
 ```text
 x < 100/3: 1
 100/3 <= x < 500: 0.03 * x
@@ -28,7 +43,8 @@ x >= 2500/3: 23
 [x == 1400/3, x == 1600/3]
 ```
 
-demo/main.stet is a longer example.
+The other programs on this page run in the same way. For a longer example, run
+`stet run demo/main.stet` in the package's own folder.
 
 ## Formulas
 `parse(text)` reads these, or fails with a `ParseError` that has a line and a column. You can also
@@ -45,10 +61,12 @@ build the tree yourself, as in `:min([:product([:number(Fraction(1, 3)), :x]), :
 | `p and q`, `p or q`, `not p` | `:all_of([p, q])`, `:any_of([p, q])`, `:opposite(p)` |
 
 Put an `if` in parentheses to use it in a sum, a product or a comparison. Write `0 < x and x < 1`,
-since comparisons don't chain. A formula that was read prints as text that `parse` reads under the
-same limit on nesting (see Size), and so does a tree of your own that's within the limit. What's
-read back is the same function, though it needn't be the same tree.
+since comparisons don't chain.
 
+A `Fraction` has any size. Make one with `Fraction(5)`, `Fraction(1, 3)` or `Fraction.parse("0.25")`.
+It has `add`, `sub`, `mul`, `div`, `compare` and `to_float`.
+
+### Commas
 Write numbers without commas. `parse` refuses a comma that has a digit directly before it and
 exactly three digits directly after it, wherever it stands, since `min(x, 2,500)` can be meant in
 two ways. Write `2500` for one number, or `2, 500` for two. So `max(0,100)` needs a space too. The
@@ -57,26 +75,15 @@ error is at the first such comma, unless there's a mistake earlier in the text.
 Any other comma separates operands, and that includes a decimal comma: `min(x, 2,5)` is the least of
 x, 2 and 5, and `min(0,03 * x, 25)` is the least of 0, `3 * x` and 25.
 
-A `Fraction` has any size. Make one with `Fraction(5)`, `Fraction(1, 3)` or `Fraction.parse("0.25")`.
-It has `add`, `sub`, `mul`, `div`, `compare` and `to_float`.
+### Nesting
+`parse` reads text that's nested up to 100 levels deep, and refuses deeper text. Each pair of
+parentheses is a level, and NOTES.md has the exact count. Whatever it reads can be flattened, or
+refused as curved, and printed, in every build. A native program can choose any limit from 1 to
+1,000, as in `parse(text, max_nesting: 1000)`. Elsewhere, keep to 100 or less.
 
-## Compact text
-Any formula has a `compact_text()`, for somewhere narrow.
-
-```stet
-formula = piecewise.parse("min(max(0.03 * x, 1), 25) - (if x >= 500 then 2 else 0)")
-Console.print("{formula}")
-Console.print(formula.compact_text())
-```
-
-```text
-min(max(0.03 * x, 1), 25) - (if x >= 500 then 2 else 0)
-min(max(0.03*x,1),25)-(if x>=500 then 2 else 0)
-```
-
-It's the usual text without the spaces beside `+`, `-`, `*` and comparisons, or after commas. The
-spaces beside `if`, `then`, `else`, `and`, `or` and `not` stay. So does one after a comma that
-`parse` would refuse without it, as in `max(0, 100-x)`, so both forms are read as the same formula.
+A formula that was read prints as text that `parse` reads under the same limit, and so does a tree
+of your own that's within the limit. What's read back is the same function, though it needn't be the
+same tree.
 
 ## Tables
 `flatten(formula)` returns a `Table`. Its lists all run from left to right.
@@ -166,7 +173,47 @@ Each product is judged by itself, even if the rest of the formula would hide its
 `x * x - x * x` and `min(x * x, -1)` are refused. Parentheses matter too, since `(x * x) * 0` is
 refused, while `x * x * 0` is a single product, and is fine.
 
-## Size
+## Compact text
+Any formula has a `compact_text()`, which is for places where there's little room.
+
+```stet
+import you/piecewise
+
+fn main() {
+  formula = piecewise.parse("min(max(0.03 * x, 1), 25) - (if x >= 500 then 2 else 0)")
+  Console.print("{formula}")
+  Console.print(formula.compact_text())
+}
+```
+
+```text
+min(max(0.03 * x, 1), 25) - (if x >= 500 then 2 else 0)
+min(max(0.03*x,1),25)-(if x>=500 then 2 else 0)
+```
+
+It's the usual text without the spaces beside `+`, `-`, `*` and comparisons, or after commas. The
+spaces beside `if`, `then`, `else`, `and`, `or` and `not` stay. So does one after a comma that
+`parse` would refuse without it, as in `max(0, 100-x)`, so both forms are read as the same formula.
+
+## Limits
+Text has a limit on [nesting](#nesting), which `parse` checks. Nothing checks the depth of a tree
+that you build yourself. It can be 10,000 deep in a native program, and 500 deep in any other build,
+such as JavaScript, Wasm or a library that Python calls. Somewhere beyond that the stack runs out,
+which is a panic.
+
+In a tree, a chain of 2 branches counts as 2 levels, one of 4 as 3, one of 8 as 4, and so on. That
+count is cautious, since a chain's length takes no stack.
+
+The depths of text and trees are tested in native, JavaScript and Wasm programs. They aren't tested
+in a library that another language loads.
+
+There's no limit on the size of a number or a table. Each level of nesting can double the number of
+pieces, so limit the time that you give to a stranger's formula.
+
+`Fraction(n, 0)`, a `:min` or `:max` of an empty list, and a `max_nesting` that isn't from 1 to
+1,000 are checked at run time, and panic.
+
+## Timings
 These times are for `flatten` in an optimized native program, and are only a rough guide. They're
 for numbers that keep to a few digits, such as prices and percentages.
 
@@ -189,8 +236,8 @@ Some formulas take much longer:
   conditions before and around it. Bands that each have one take 0.1 s for 1,000, and 12 s for
   10,000. It's also quadratic to multiply thousands of factors that slope together outside their
   branch.
-- **Folds.** Each level of nesting can double the number of pieces, so limit the time that you give
-  to a stranger's formula.
+- **Folds.** A nest such as `abs(2 * abs(2 * x - 1) - 1)` doubles its pieces at each level, and so
+  doubles the time.
 
 On a table with 50,000 cliffs, and numbers of a few digits, each call under Cliffs takes less than a
 second. On long fractions, the time can grow with the cube of the number of rates. These times are
@@ -209,16 +256,6 @@ Rates with more digits take longer. On 1,000 rates of four to six places, `flatt
 each question 2 to 10 s.
 
 Reading `x` followed by `/ 1.01` takes 0.01 s for 4,000 divisions, and 1 s for 40,000.
-
-`parse` reads text that's nested up to 100 levels deep, and refuses deeper text. Each pair of
-parentheses is a level, and NOTES.md has the exact count. Whatever it reads can be flattened, or
-refused as curved, and printed in both forms, in every build. A native program can choose any limit
-from 1 to 1,000, as in `parse(text, max_nesting: 1000)`. Elsewhere, keep to 100 or less.
-
-A tree that you build yourself can be 10,000 deep in a native program, and 500 deep in any other
-build, such as JavaScript, Wasm or a library that Python calls. A chain of 2 branches counts as 2
-levels, one of 4 as 3, one of 8 as 4, and so on. Somewhere beyond that the stack runs out, which is
-a panic.
 
 ## What's proved
 These hold at every rational input. They start from a formula's tree, and end at the values that a
@@ -260,7 +297,7 @@ call returns. Reading text as you meant it, and printing an answer, are only tes
   beside `if`, `then`, `else`, `and`, `or` or `not`.
 - Adding, subtracting, multiplying, dividing and comparing fractions are exact.
 - `parse`, `flatten` and the methods under Tables and Cliffs always end. They don't panic, unless
-  memory or the stack runs out (see Size).
+  memory or the stack runs out (see Limits).
 
 The proofs measure the code against definitions that it doesn't use: what a formula and each
 comparison mean (core/formula.stet), what a path means (core/refusal.stet), what an extreme, a loss
@@ -275,7 +312,8 @@ These are tried on examples.
 - That the formula from `to_formula` is a simple one.
 - How tables, intervals, jumps, extremes, cliffs and refusals are printed.
 - Which commas separate operands, and which mistake is reported when a text has several.
-- That the depths under Size fit on the stack, in a native program, in JavaScript and in Wasm.
+- That the depths under Nesting and Limits fit on the stack, in native, JavaScript and Wasm
+  programs. A library that another language loads isn't tried.
 
 These are tried on hundreds of random inputs too.
 - Reading and printing formulas and numbers, and `to_float`.
@@ -284,5 +322,22 @@ These are tried on hundreds of random inputs too.
 - That a compact text loses every space that it should, has no word that runs into its neighbor, and
   reads back.
 
-`Fraction(n, 0)`, a `:min` or `:max` of an empty list, and a `max_nesting` that isn't from 1 to
-1,000 are checked at run time, and panic.
+## Working on the package
+`stet prove --thorough` proves the claims, and `stet test --thorough --scripts` runs every test. The
+tests are in three folders.
+
+| Folder | What it holds |
+|-|-|
+| core/ | The code, with each module's tests beside it. |
+| tests/ | Tests that call the package as another program would. |
+| test/ | Scripts, which only run with `--scripts`, and shared helpers. Each script is a real program, for what needs a real stack or more time than a test gets. |
+
+Each promise about depth is tested in one file.
+
+| Promise | File |
+|-|-|
+| Text is refused just where it passes the limit, and otherwise prints as text that's read. | tests/nesting.tests |
+| Text within the limit fits on the stack, and no text overflows it. | test/deep_text.stet |
+| A tree of the promised depth fits on the stack. | test/deep_trees.stet |
+
+test/other_builds.sh runs the last two again as JavaScript and as Wasm.

@@ -5,6 +5,12 @@ import piecewise { Formula, Fraction, Interval }
 test "a fee is flattened from text" {
   formula = piecewise.parse("min(max(0.03 * x, 1), 25) - (if x >= 500 then 2 else 0)")
   fee = piecewise.flatten(formula)
+  expect "{fee}" == """
+    x < 100/3: 1
+    100/3 <= x < 500: 0.03 * x
+    500 <= x < 2500/3: 0.03 * x - 2
+    x >= 2500/3: 23
+    """
   expect fee.value_at(Fraction(500)) == Fraction(13)
   expect "{fee.jumps()}" == "[at 500: 15 just below, 13 there, 13 just above]"
   expect "{fee.flat_stretches()}" == "[x <= 100/3, x >= 2500/3]"
