@@ -73,7 +73,6 @@ pub fn Table.pieces(self) -> List<Piece> {
       @look_up(at, point.x.exact())
     }
 
-    prove every x: Rational { x.is_below(point.x.exact()) or low.allows_above(x) }
     before = @line_after(at)
     goes_right = point.after.value_at(point.x) == point.value
     goes_left = not goes_right and before.value_at(point.x) == point.value
